@@ -1,0 +1,24 @@
+// A trace is what has been seen of some signals, from tick 0 to its end.
+import ./signal { Signal, max_ticks }
+
+pub type Length = Int where 1 <= it <= max_ticks
+
+// The signals keep what was drawn past `length`, so a trace can be shortened and lengthened again
+// with nothing lost. No verdict reads those ticks.
+pub data Trace { length: Length, signals: List<Signal> }
+
+pub fn Trace.find(self, name: Str) -> Int? { @signals.find_where(signal => signal.name == name) }
+
+// Returns none where the trace doesn't say: past its end, or for a signal that it doesn't have.
+pub fn Trace.value(self, name: Str, tick: Int) -> Bool? {
+  if tick < 0 or tick >= @length { return none }
+  @signals[try @find(name)].values[tick]
+}
+
+pub fn Trace.names(self) -> List<Text> { @signals.map(signal => signal.name) }
+
+test "a trace says nothing past its end, even where something was drawn" {
+  trace = Trace { length: 2, signals: [Signal.from_picture("a", ".##") else panic("bad picture")] }
+  expect [0, 1, 2].map(tick => trace.value("a", tick)) == [some(false), some(true), none]
+  expect trace.value("b", 0) is none
+}
