@@ -1,0 +1,39 @@
+import ./formula { Interval }
+import ./helpers { marks, trace_of }
+
+const a = Formula.signal("a")
+const b = Formula.signal("b")
+
+fn prefixed(operator: Prefix, picture: Str) -> Text {
+  marks(judge(:prefix(operator, a), trace_of(picture)))
+}
+
+fn joined(operator: Infix, left: Str, right: Str) -> Text {
+  marks(judge(:infix(operator, a, b), trace_of(left, right)))
+}
+
+test "the connectives go tick by tick" {
+  expect prefixed(:negation, ".#") == "✓✕"
+  expect joined(:both, "..##", ".#.#") == "✕✕✕✓"
+  expect joined(:either, "..##", ".#.#") == "✕✓✓✓"
+  expect joined(:implies, "..##", ".#.#") == "✓✓✕✓"
+  expect joined(:iff, "..##", ".#.#") == "✓✕✕✓"
+}
+
+test "what needs ticks past the end is undecided" {
+  expect prefixed(:next, ".#.") == "✓✕?"
+  expect prefixed(:always, "#.##") == "✕✕??"
+  expect prefixed(:eventually, ".#..") == "✓✓??"
+  expect joined(:until, "##.#.##", "..#....") == "✓✓✓✕✕??"
+}
+
+test "both ends of an interval count" {
+  expect prefixed(:within(Interval { first: 0, last: 2 }), "...#....") == "✕✓✓✓✕✕??"
+  expect prefixed(:within(Interval { first: 1, last: 2 }), "...#....") == "✕✓✓✕✕✕??"
+  expect prefixed(:throughout(Interval { first: 0, last: 2 }), ".####.##") == "✕✓✓✕✕✕??"
+  expect prefixed(:throughout(Interval { first: 2, last: 2 }), "..#.") == "✓✕??"
+}
+
+test "an interval may lie wholly past the end" {
+  expect prefixed(:within(Interval { first: max_delay, last: max_delay }), "#") == "?"
+}
