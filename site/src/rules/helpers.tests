@@ -1,3 +1,5 @@
+import random
+import ./formula { Formula, Infix, Interval, Prefix }
 import ./signal { Signal }
 import ./trace { Trace }
 import ./verdict { Verdict }
@@ -9,3 +11,38 @@ pub fn trace_of(a: Str, b: Str = "") -> Trace {
 }
 
 pub fn marks(track: [Verdict]) -> Text { track.map(verdict => verdict.mark).join("") }
+
+// A formula over a and b, with up to `depth` operators inside one another.
+pub fn random_formula(edit rng: random.Rng, depth: Int) -> Formula {
+  if depth == 0 or rng.below(6) == 0 {
+    return :signal(if rng.below(2) == 0 { "a" } else { "b" })
+  }
+
+  operand = random_formula(edit rng, depth - 1)
+  if rng.below(2) == 0 {
+    operator = Infix.all[rng.below(Infix.all.size)]
+    return :infix(operator, operand, random_formula(edit rng, depth - 1))
+  }
+
+  first = rng.below(3)
+  interval = Interval { first, last: first + rng.below(4) }
+  operators: List<Prefix> = [
+    :negation,
+    :next,
+    :always,
+    :eventually,
+    :within(interval),
+    :throughout(interval),
+  ]
+  :prefix(operators[rng.below(operators.size)], operand)
+}
+
+pub fn random_trace(edit rng: random.Rng) -> Trace {
+  var a = "", b = ""
+  for _ in 0..=rng.below(10) {
+    a.add(if rng.below(2) == 0 { "#" } else { "." })
+    b.add(if rng.below(2) == 0 { "#" } else { "." })
+  }
+
+  trace_of(a, b)
+}

@@ -1,6 +1,6 @@
 // Works out a formula's track from the tracks of its parts.
-import ./formula { Formula, Infix, Prefix, max_delay }
-import ./meaning { is_confirmed, is_exact, is_refuted, is_track_of, open_past_the_end }
+import ./formula { Formula, Infix, Prefix }
+import ./meaning { is_exact, is_track_of }
 import ./trace { Trace }
 import ./verdict { Verdict, both, either, opposite, verdict_at, verdict_of }
 
@@ -103,18 +103,6 @@ fn judge_until(left: [Verdict], right: [Verdict], start: Int) -> Verdict {
 proof fn prefix_is_exact(operator: Prefix, p: Formula, track: [Verdict], trace: Trace, tick: Int) {
   require is_track_of(track, p, trace) and 0 <= tick < trace.length
   claim is_exact(judge_prefix(operator, track, tick), :prefix(operator, p), trace, tick)
-
-  prove every t in trace.length..=tick + max_delay { not is_confirmed(p, trace, t) } by {
-    open_past_the_end(p, trace, t)
-  }
-
-  prove every t in trace.length..=tick + max_delay { not is_refuted(p, trace, t) } by {
-    open_past_the_end(p, trace, t)
-  }
-
-  if operator is (:within(i) | :throughout(i)) and tick + i.last >= trace.length {
-    open_past_the_end(p, trace, tick + i.last)
-  }
 }
 
 proof fn infix_is_exact(

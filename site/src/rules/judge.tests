@@ -1,4 +1,4 @@
-import ./formula { Interval }
+import ./formula { Interval, max_delay }
 import ./helpers { marks, trace_of }
 
 const a = Formula.signal("a")

@@ -1,5 +1,5 @@
 // What a verdict means. None of this runs. It's the definition that judge.stet is proved to meet.
-import ./formula { Formula, max_delay }
+import ./formula { Formula }
 import ./trace { Trace }
 import ./verdict { Verdict }
 
@@ -15,6 +15,8 @@ pub spec fn is_track_of(track: [Verdict], formula: Formula, trace: Trace) -> Boo
 
 // Whether what the trace has seen is enough to show that the formula is true at `tick`.
 pub spec fn is_confirmed(formula: Formula, trace: Trace, tick: Int) -> Bool {
+  claim if result { tick < trace.length }
+
   match formula {
     :signal(name) => 0 <= tick < trace.length and trace.value(name, tick) == some(true)
     :prefix(:negation, p) => is_refuted(p, trace, tick)
@@ -38,6 +40,8 @@ pub spec fn is_confirmed(formula: Formula, trace: Trace, tick: Int) -> Bool {
 
 // Whether what the trace has seen is enough to show that the formula is false at `tick`.
 pub spec fn is_refuted(formula: Formula, trace: Trace, tick: Int) -> Bool {
+  claim if result { tick < trace.length }
+
   match formula {
     :signal(name) => 0 <= tick < trace.length and trace.value(name, tick) == some(false)
     :prefix(:negation, p) => is_confirmed(p, trace, tick)
@@ -55,35 +59,6 @@ pub spec fn is_refuted(formula: Formula, trace: Trace, tick: Int) -> Bool {
       or (is_refuted(p, trace, tick) and is_confirmed(q, trace, tick))
     :infix(:until, p, q) => any stop in tick..trace.length {
       is_refuted(p, trace, stop) and every t in tick..=stop { is_refuted(q, trace, t) }
-    }
-  }
-}
-
-pub spec fn is_open(formula: Formula, trace: Trace, tick: Int) -> Bool {
-  not is_confirmed(formula, trace, tick) and not is_refuted(formula, trace, tick)
-}
-
-pub proof fn open_past_the_end(formula: Formula, trace: Trace, tick: Int) {
-  require tick >= trace.length
-  claim is_open(formula, trace, tick)
-
-  match formula {
-    :signal(_) => {}
-    :prefix(operator, p) => {
-      open_past_the_end(p, trace, tick)
-      open_past_the_end(p, trace, tick + 1)
-      if operator is (:within(i) | :throughout(i)) { open_past_the_end(p, trace, tick + i.first) }
-      prove every t in tick..=tick + max_delay { not is_confirmed(p, trace, t) } by {
-        open_past_the_end(p, trace, t)
-      }
-
-      prove every t in tick..=tick + max_delay { not is_refuted(p, trace, t) } by {
-        open_past_the_end(p, trace, t)
-      }
-    }
-    :infix(_, p, q) => {
-      open_past_the_end(p, trace, tick)
-      open_past_the_end(q, trace, tick)
     }
   }
 }

@@ -17,6 +17,23 @@ pub fn Trace.value(self, name: Str, tick: Int) -> Bool? {
 
 pub fn Trace.names(self) -> List<Text> { @signals.map(signal => signal.name) }
 
+pub fn Trace.with_split_toggled(self, row: Int, edge: Int) -> Trace {
+  require 0 <= row < @signals.size
+  claim @has_values_of(result)
+
+  var split = copy self
+  split.signals[row].toggle_split(edge)
+  split
+}
+
+pub spec fn Trace.has_values_of(self, other: Trace) -> Bool {
+  @length == other.length
+    and @signals.size == other.signals.size
+    and every row, signal in @signals {
+      signal.name == other.signals[row].name and signal.values == other.signals[row].values
+    }
+}
+
 test "a trace says nothing past its end, even where something was drawn" {
   trace = Trace { length: 2, signals: [Signal.from_picture("a", ".##") else panic("bad picture")] }
   expect [0, 1, 2].map(tick => trace.value("a", tick)) == [some(false), some(true), none]

@@ -1,0 +1,39 @@
+// Proves that splitting a stretch, or joining its pieces again, never changes a verdict.
+import ./formula { Formula }
+import ./judge { judge }
+import ./meaning { is_confirmed, is_refuted }
+import ./trace { Trace }
+
+pub proof fn splitting_changes_no_verdict(formula: Formula, trace: Trace, row: Int, edge: Int) {
+  require 0 <= row < trace.signals.size
+
+  spec split = trace.with_split_toggled(row, edge)
+  claim if judge(formula, trace) returns before {
+    if judge(formula, split) returns after { before == after }
+  }
+
+  prove every tick in 0..trace.length { agree(formula, trace, split, tick) } by {
+    only_values_matter(formula, trace, split, tick)
+  }
+}
+
+spec fn agree(formula: Formula, a: Trace, b: Trace, tick: Int) -> Bool {
+  is_confirmed(formula, a, tick) == is_confirmed(formula, b, tick)
+    and is_refuted(formula, a, tick) == is_refuted(formula, b, tick)
+}
+
+proof fn only_values_matter(formula: Formula, a: Trace, b: Trace, tick: Int) {
+  require a.has_values_of(b)
+  claim agree(formula, a, b, tick)
+
+  match formula {
+    :signal(name) => { prove a.find(name) == b.find(name) }
+    :prefix(_, p) => {
+      prove every t in tick..a.length { agree(p, a, b, t) } by { only_values_matter(p, a, b, t) }
+    }
+    :infix(_, p, q) => {
+      prove every t in tick..a.length { agree(p, a, b, t) } by { only_values_matter(p, a, b, t) }
+      prove every t in tick..a.length { agree(q, a, b, t) } by { only_values_matter(q, a, b, t) }
+    }
+  }
+}
