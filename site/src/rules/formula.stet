@@ -1,5 +1,7 @@
 // A formula is a condition on signals, which may look ahead in time.
 
+// Each part has a track on the page, so their number is limited.
+pub const max_parts = 40
 pub const max_delay = 999
 
 pub type Delay = Int where 0 <= it <= max_delay
@@ -11,3 +13,18 @@ pub type Prefix = negation | next | always | eventually | within(Interval) | thr
 pub type Infix = both | either | implies | iff | until
 
 pub type Formula = signal(Text) | prefix(Prefix, Formula) | infix(Infix, Formula, Formula)
+
+pub fn Formula.operands(self) -> List<Formula> {
+  match self {
+    :signal(_) => []
+    :prefix(_, operand) => [operand]
+    :infix(_, left, right) => [left, right]
+  }
+}
+
+pub fn Formula.part_count(self) -> Int { 1 + @operands().sum(operand => operand.part_count()) }
+
+// The signals that it reads, in order, with repeats.
+pub fn Formula.signals(self) -> List<Text> {
+  if self is :signal(name) { [name] } else { @operands().flat_map(operand => operand.signals()) }
+}
