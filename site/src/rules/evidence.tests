@@ -1,0 +1,48 @@
+import random
+import ./helpers { random_formula, random_trace, trace_of }
+import ./judge { judge }
+import ./parser { parse }
+import ./parts { parts_of }
+
+// The evidence on a, and then on b, for the verdict at tick 0.
+fn shown(text: Str, a: Str, b: Str = "") -> List<Text> {
+  parts = parts_of(parse(text), trace_of(a, b))
+  evidence = Evidence(parts, 0, 0)
+  ["a", "b"].map(name => evidence.on_signal(parts, name).map(span => span.text()).join(", "))
+}
+
+test "a missed deadline is explained by its request and its whole window" {
+  expect shown("always (a implies within 2 b)", "#..#....", ".#....#") == ["tick 3", "ticks 3–5"]
+}
+
+test "one witness is enough, and so is one side" {
+  expect shown("eventually a", "..#.#") == ["tick 2", ""]
+  expect shown("a implies b", ".", "#") == ["tick 0", ""]
+  expect shown("a and b", "#", ".") == ["", "tick 0"]
+}
+
+test "until is explained up to its goal, or up to where it broke" {
+  expect shown("a until b", "####", "..##") == ["ticks 0–1", "tick 2"]
+  expect shown("a until b", "##..", "...#") == ["tick 2", "ticks 0–2"]
+}
+
+test "redrawing anything but the evidence leaves the verdict as it was" (seed: u64) {
+  var rng = random.new(seed)
+  (formula, trace) = (random_formula(edit rng, 4), random_trace(edit rng))
+  parts = parts_of(formula, trace)
+  row = if rng.below(2) == 0 { 0 } else { rng.below(parts.size) }
+  for tick, verdict in parts[row].track {
+    evidence = Evidence(parts, row, tick)
+    var redrawn = copy trace, reaches_past_the_end = false
+    for edit signal in redrawn.signals {
+      kept = evidence.on_signal(parts, signal.name)
+      if kept.any(span => span.has(trace.length)) { reaches_past_the_end = true }
+      for at in 0..trace.length {
+        if not kept.any(span => span.has(at)) { signal.values[at] = rng.below(2) == 0 }
+      }
+    }
+
+    expect judge(parts[row].formula, redrawn)[tick] == verdict
+    expect reaches_past_the_end == (verdict == :undecided)
+  }
+}
