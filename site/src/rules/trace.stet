@@ -1,6 +1,8 @@
 // A trace is what has been seen of some signals, from tick 0 to its end.
 import ./signal { Signal, max_ticks }
 
+pub const max_signals = 8
+
 pub type Length = Int where 1 <= it <= max_ticks
 
 // The signals keep what was drawn past `length`, so a trace can be shortened and lengthened again

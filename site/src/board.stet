@@ -1,0 +1,30 @@
+// The ruler, the signals and the requirements, on one axis of time.
+import ./lane { ScrubLane }
+import ./pad
+import ./playhead
+import ./requirement_view { Requirement }
+import ./signal_view { SignalRow }
+
+pub view Board() {
+  <div class="board-scroll">
+    <div class="board" style.--ticks={pad.sketch.trace.length} style.--playhead={playhead.tick}>
+      <Ruler/>
+      for signal in pad.sketch.trace.signals { <SignalRow signal={signal}/> }
+      for index, parts in playhead.judged key index { <Requirement index={index} parts={parts}/> }
+    </div>
+  </div>
+}
+
+view Ruler() {
+  length = pad.sketch.trace.length
+
+  <div class="track ruler" class.crowded={length > 32}>
+    <div class="track-label">"Tick"</div>
+    <ScrubLane label="Playhead" reading="Playhead">
+      for tick in 0..length {
+        <span class.current={tick == playhead.tick} class.minor={tick % 5 != 0}>"{tick}"</span>
+      }
+    </ScrubLane>
+    <div class="beyond">"future"</div>
+  </div>
+}

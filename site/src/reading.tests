@@ -1,0 +1,31 @@
+// Helpers that read the board back, and work it with the pointer.
+import test_tabs { BrowserTab, css }
+
+// A part is named by its requirement's letter and its row, as in "A0".
+pub fn track(tab: BrowserTab, part: Str) -> Text {
+  tab.texts(css("[data-part={part}] .run")).join(", ")
+}
+
+pub fn true_stretches(tab: BrowserTab, signal: Str) -> Text {
+  tab.texts(css("[data-signal={signal}] .high")).join(", ").replace("true at ", "")
+}
+
+pub fn highlights(tab: BrowserTab, signal: Str) -> Text {
+  tab.texts(css("[data-signal={signal}] .highlight, [data-signal={signal}] .needed")).join(", ")
+}
+
+// Moves the pointer to `position` ticks along a lane, so 2.5 is the middle of tick 2.
+pub fn point(tab: BrowserTab, lane: Str, position: F64) {
+  last_tick = (tab.attribute(lane, "aria-valuemax") else "").to_int() else panic("not a lane")
+  box = tab.bounding_box(lane)
+  tab.point_at(lane, position / F64(last_tick + 1) * box.width, box.height / 2.0)
+}
+
+pub fn drag(tab: BrowserTab, lane: Str, from: F64, to: F64) {
+  point(tab, lane, from)
+  tab.pointer_down()
+  point(tab, lane, to)
+  tab.pointer_up()
+}
+
+pub fn click_at(tab: BrowserTab, lane: Str, position: F64) { drag(tab, lane, position, position) }

@@ -1,0 +1,146 @@
+/* The board sets --ticks and --playhead, and each bar sets --from and --to. */
+.board-scroll { overflow-x: auto; container-type: inline-size; }
+
+.board {
+  --label-width: clamp(12rem, 26cqw, 22rem);
+  --beyond-width: 3.2rem;
+  --tick: calc(100% / var(--ticks));
+  min-width: calc(var(--label-width) + var(--ticks) * 12px + var(--beyond-width));
+  padding-bottom: 0.6rem;
+}
+
+.track { display: grid; grid-template-columns: var(--label-width) minmax(0, 1fr) var(--beyond-width); }
+
+.track-label {
+  position: sticky;
+  left: 0;
+  z-index: 1;
+  display: flex;
+  align-items: center;
+  gap: 0.35rem;
+  min-width: 0;
+  padding-inline: 0.75rem 0.5rem;
+  background: var(--paper);
+}
+
+.lane {
+  position: relative;
+  isolation: isolate;
+  height: 1.85rem;
+  background: linear-gradient(to right, var(--grid) 1px, transparent 0) 0 0 / var(--tick) 100%;
+  cursor: pointer;
+  outline-offset: -2px;
+  touch-action: pan-y;
+  user-select: none;
+}
+
+/* The playhead. */
+.lane::after {
+  content: "";
+  position: absolute;
+  inset: 0 auto 0 calc(var(--playhead) * var(--tick));
+  box-sizing: border-box;
+  width: var(--tick);
+  border-inline: 1px solid color-mix(in srgb, var(--foreground) 55%, transparent);
+  background: color-mix(in srgb, var(--foreground) 6%, transparent);
+  pointer-events: none;
+}
+
+.bar {
+  position: absolute;
+  left: calc(var(--from) * var(--tick));
+  width: calc((var(--to) - var(--from)) * var(--tick));
+}
+
+.highlight, .beyond.needed { background: var(--marker); box-shadow: inset 0 0 0 1.5px var(--marker-edge); }
+.highlight { inset-block: 0; border-radius: 4px; }
+
+.beyond {
+  display: grid;
+  place-items: center;
+  border-left: 2px solid var(--muted-foreground);
+  background: repeating-linear-gradient(135deg, var(--grid) 0 1px, transparent 1px 6px);
+  font-weight: 700;
+}
+
+/* The ruler. */
+.ruler { color: var(--muted-foreground); font-size: 0.75rem; font-variant-numeric: tabular-nums; }
+.ruler .lane { display: flex; cursor: ew-resize; }
+.ruler .lane span { display: flex; flex: 1; justify-content: center; align-items: center; min-width: 0; }
+.ruler .beyond { font-weight: 400; }
+.ruler.crowded .minor:not(.current) { color: transparent; }
+
+.ruler .current {
+  z-index: 1;
+  border-radius: 6px 6px 0 0;
+  background: var(--foreground);
+  color: var(--paper);
+  font-weight: 700;
+}
+
+/* A signal is drawn as a waveform. */
+.signal .lane { height: 2.9rem; }
+.stretch { inset-block: 0.55rem; border-bottom: 2px solid var(--ink); }
+.stretch.high { border: 2px solid var(--ink); border-bottom: 0; border-radius: 3px 3px 0 0; background: var(--ink-wash); }
+
+/* A requirement and its parts. */
+.requirement { margin-top: 0.6rem; border-top: 1px solid var(--border); }
+
+.requirement > header {
+  position: sticky;
+  left: 0;
+  display: flex;
+  flex-wrap: wrap;
+  align-items: center;
+  gap: 0.3rem 0.5rem;
+  width: 100cqw;
+  padding: 0.5rem 0.75rem;
+}
+
+.requirement > header .verdict { min-width: 9.5rem; text-align: center; }
+
+.letter {
+  display: inline-grid;
+  place-items: center;
+  width: 1.6rem;
+  height: 1.6rem;
+  border: 1.5px solid var(--ink);
+  border-radius: 6px;
+  color: var(--ink);
+  font-weight: 700;
+}
+
+.letter.current { background: var(--ink); color: var(--paper); }
+
+.part .track-label { overflow: hidden; font-size: 0.82rem; }
+.part .track-label.nested { padding-left: calc(0.35rem + min(var(--depth), 8) * 0.8rem); }
+.part.selected .track-label { background: color-mix(in srgb, var(--ink) 9%, var(--paper)); box-shadow: inset 3px 0 var(--ink); }
+
+.track-label.nested::before {
+  content: "";
+  flex: none;
+  align-self: start;
+  width: 0.45rem;
+  height: 50%;
+  margin-right: -0.3rem;
+  border: solid var(--muted-foreground);
+  border-width: 0 0 1px 1px;
+  border-bottom-left-radius: 4px;
+  opacity: 0.6;
+}
+
+.track-label > code { overflow: hidden; color: var(--muted-foreground); font-size: 0.72rem; text-overflow: ellipsis; white-space: nowrap; }
+
+.run {
+  inset-block: 0.36rem;
+  display: grid;
+  place-content: center;
+  border-radius: 3px;
+  background: var(--wash);
+  box-shadow: inset 0 0 0 1px color-mix(in srgb, var(--tone) 25%, transparent);
+  color: var(--tone);
+  font-size: 0.72rem;
+  font-weight: 700;
+}
+
+.run::before { content: attr(data-mark); }
