@@ -1,6 +1,7 @@
 @import "stet/look";
 @import "./styles/frame.css";
 @import "./styles/board.css";
+@import "./styles/panels.css";
 
 @palette { color: #3b4fc4; gray: warm }
 

@@ -1,6 +1,7 @@
 import icons { Icon }
 import ./board { Board }
 import ./pad
+import ./why_view { Why }
 
 view Page() {
   <div class="app">
@@ -10,6 +11,7 @@ view Page() {
     <main>
       <p class="about">{pad.sketch.note}</p>
       <section class="panel sheet" aria-label="Trace"><Board/></section>
+      <aside class="aside"><Why/></aside>
     </main>
   </div>
 }

@@ -1,5 +1,5 @@
 /* The page's frame and its panels. */
-body { background: var(--desk); }
+html, body { background: var(--desk); }
 
 .app { max-width: 110rem; margin-inline: auto; padding: 0 1.25rem 2rem; outline: none; }
 

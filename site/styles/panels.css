@@ -1,0 +1,30 @@
+/* The panels round the board. */
+.aside { display: grid; gap: 0.75rem; }
+.aside .panel { padding: 0.85rem 1rem; font-size: 0.88rem; outline: none; }
+
+.why ol { margin: 0.75rem 0 0; padding: 0; list-style: none; }
+.why li { position: relative; margin: 0; padding: 0 0 0.7rem 1.9rem; line-height: 1.35; }
+.why li:not(:last-child) { background: linear-gradient(var(--border) 0 0) 0.62rem 0 / 2px 100% no-repeat; }
+
+.why li::before {
+  content: attr(data-mark);
+  position: absolute;
+  left: 0;
+  display: grid;
+  place-content: center;
+  width: 1.35rem;
+  height: 1.35rem;
+  border-radius: 50%;
+  background: var(--wash);
+  color: var(--tone);
+  font-size: 0.75rem;
+  font-weight: 700;
+}
+
+.why button { display: block; text-align: start; white-space: normal; }
+.why button:hover strong { text-decoration: underline; }
+.why code { font-size: 0.8rem; }
+.why strong { color: var(--tone); white-space: nowrap; }
+.why p { margin: 0.1rem 0 0; color: var(--muted-foreground); }
+.why .key { padding-top: 0.6rem; border-top: 1px solid var(--border); font-size: 0.8rem; }
+.why mark { padding-inline: 0.2rem; border-radius: 3px; background: var(--marker); color: var(--foreground); }
