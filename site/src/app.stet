@@ -1,17 +1,27 @@
 import icons { Icon }
+import widgets/tooltips
 import ./board { Board }
+import ./controls { IconButton }
 import ./pad
+import ./toolbar { Toolbar }
 import ./why_view { Why }
 
 view Page() {
   <div class="app">
     <header class="masthead">
       <h1><Icon name={icons.square_activity}/>"Timed Requirement Sketchpad"</h1>
+      <IconButton label="Undo" disabled={not pad.history.can_undo()} on.click={pad.step_back()}>
+        <Icon name={icons.undo_2}/>
+      </IconButton>
+      <IconButton label="Redo" disabled={not pad.history.can_redo()} on.click={pad.step_forward()}>
+        <Icon name={icons.redo_2}/>
+      </IconButton>
     </header>
     <main>
       <p class="about">{pad.sketch.note}</p>
-      <section class="panel sheet" aria-label="Trace"><Board/></section>
+      <section class="panel sheet" aria-label="Trace"><Toolbar/><Board/></section>
       <aside class="aside"><Why/></aside>
     </main>
+    <tooltips.Tooltips/>
   </div>
 }

@@ -1,22 +1,26 @@
 // The ruler, the signals and the requirements, on one axis of time.
+import ./drawing
 import ./lane { ScrubLane }
-import ./pad
 import ./playhead
 import ./requirement_view { Requirement }
 import ./signal_view { SignalRow }
 
 pub view Board() {
   <div class="board-scroll">
-    <div class="board" style.--ticks={pad.sketch.trace.length} style.--playhead={playhead.tick}>
+    <div
+      class="board tool-{drawing.tool.name}"
+      style.--ticks={drawing.trace.length}
+      style.--playhead={playhead.tick}
+    >
       <Ruler/>
-      for signal in pad.sketch.trace.signals { <SignalRow signal={signal}/> }
+      for row, signal in drawing.trace.signals key row { <SignalRow row={row} signal={signal}/> }
       for index, parts in playhead.judged key index { <Requirement index={index} parts={parts}/> }
     </div>
   </div>
 }
 
 view Ruler() {
-  length = pad.sketch.trace.length
+  length = drawing.trace.length
 
   <div class="track ruler" class.crowded={length > 32}>
     <div class="track-label">"Tick"</div>

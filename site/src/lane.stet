@@ -1,11 +1,12 @@
 // The pieces that every track is drawn from.
-import ./pad
+import ./drawing
 import ./playhead
+import ./rules/gesture { tick_at }
 import ./rules/signal { Span }
 
 // How many ticks along its lane the pointer is.
 pub fn position(event: PointerEvent) -> F64 {
-  event.x / max(event.width, 1.0) * F64(pad.sketch.trace.length)
+  event.x / max(event.width, 1.0) * F64(drawing.trace.length)
 }
 
 // The ticks of one track. To the keyboard and to a screen reader, it's a slider for the playhead.
@@ -16,7 +17,7 @@ pub view Lane(label: Str, reading: Str, children: view(), ...div) {
     tabindex="0"
     aria-label={label}
     aria-valuemin="0"
-    aria-valuemax={pad.sketch.trace.length - 1}
+    aria-valuemax={drawing.trace.length - 1}
     aria-valuenow={playhead.tick}
     aria-valuetext="{reading} at tick {playhead.tick}"
     ...
@@ -31,7 +32,7 @@ pub view ScrubLane(label: Str, reading: Str, children: view(), on.choose) {
 
   fn follow(event: PointerEvent) {
     if @is_held {
-      playhead.move_to(position(event).floor().to_int_clamped(0, pad.sketch.trace.length))
+      playhead.move_to(tick_at(position(event), drawing.trace.length))
     }
   }
 
@@ -59,7 +60,7 @@ pub view Bar(span: Span, children: view(), ...div) {
 // The part of the evidence that's inside the trace.
 pub view Highlights(spans: [Span]) {
   for span in spans key span.from {
-    seen = Span { from: span.from, to: min(span.to, pad.sketch.trace.length) }
+    seen = Span { from: span.from, to: min(span.to, drawing.trace.length) }
     if seen.ticks() > 0 {
       <Bar class="highlight" span={seen}><span class="sr-only">{seen.text()}</span></Bar>
     }
@@ -68,7 +69,7 @@ pub view Highlights(spans: [Span]) {
 
 // The time past the trace's end, which lights up if any of the evidence is there.
 pub view Beyond(spans: [Span]) {
-  is_needed = spans.any(span => span.has(pad.sketch.trace.length))
+  is_needed = spans.any(span => span.has(drawing.trace.length))
 
   <div class="beyond" class.needed={is_needed}>
     if is_needed { "?" }

@@ -144,3 +144,28 @@
 }
 
 .run::before { content: attr(data-mark); }
+
+/* Drawing. The pointer's shape says what a press will do. */
+.tools { display: flex; flex-wrap: wrap; align-items: center; gap: 0.4rem 0.8rem; margin-bottom: 0.5rem; padding: 0.55rem 0.75rem; border-bottom: 1px solid var(--border); }
+.tools .hint { flex: 1 1 14rem; margin: 0; color: var(--muted-foreground); font-size: 0.82rem; }
+.length { display: flex; align-items: center; gap: 0.5rem; font-size: 0.82rem; }
+.length input { width: 8rem; }
+.length output { width: 3.8rem; white-space: nowrap; }
+
+.signal .lane { cursor: crosshair; touch-action: none; }
+.tool-split .signal .lane { cursor: col-resize; }
+.tool-draw .high { cursor: grab; }
+.tool-draw .high:hover { background: color-mix(in srgb, var(--ink) 20%, var(--ink-wash)); }
+
+.tool-draw .high::before, .tool-draw .high::after {
+  content: "";
+  position: absolute;
+  inset-block: 0;
+  width: calc(50% / (var(--to) - var(--from)));
+  cursor: ew-resize;
+}
+
+.tool-draw .high::before { left: -2px; translate: -50%; }
+.tool-draw .high::after { right: -2px; translate: 50%; }
+.stretch.cut { border-left: 2px dotted var(--ink); border-top-left-radius: 0; }
+.stretch:has(+ .cut) { border-right: 0; border-top-right-radius: 0; }

@@ -65,6 +65,8 @@ pub fn Signal.paint(edit self, span: Span, value: Bool) {
   }
 }
 
+pub fn Signal.flip(edit self, tick: Tick) { @paint(Span.at(tick), not @values[tick]) }
+
 // Splits the stretch that crosses this edge, or joins the two pieces that meet there.
 pub fn Signal.toggle_split(edit self, edge: Int) {
   claim @values == old @values and @name == old @name

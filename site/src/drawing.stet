@@ -1,0 +1,69 @@
+// The drag that's under way. The board shows its outcome at once, but the sketch only gets it when
+// the pointer is let go, so a drag is one step for Undo and one that's abandoned leaves no mark.
+import ./pad
+import ./rules/gesture { Gesture, nearest_edge }
+import ./rules/trace { Length, Trace }
+
+pub table Tool | label: Str | hint: Str {
+  draw         | "Draw"     | "Drag to draw, slide or resize a stretch. Click to flip a tick."
+  erase        | "Erase"    | "Drag to make a stretch false."
+  split        | "Split"    | "Click between two ticks to split a stretch, or to join it again."
+}
+
+data Drag { pointer: Int, gesture: Gesture }
+
+pub var tool = Tool.draw
+var drag: Drag? = none
+var tried_length: Length? = none
+
+pub live trace = with_drags(pad.sketch.trace, @drag, @tried_length)
+pub live is_dragging = @drag is not none
+
+// A drag has no effect if its signal has changed since the press, as it may by a key.
+fn with_drags(take shown: Trace, held: Drag?, length: Length?) -> Trace {
+  if held is some(it) and shown.signals.find(it.gesture.original) is some(row) {
+    shown.signals[row] = it.gesture.outcome()
+  }
+
+  shown.length = length else shown.length
+  shown
+}
+
+pub fn pick(chosen: Tool) { @tool = chosen }
+
+pub fn press(pointer: Int, row: Int, position: F64) {
+  if @drag is some(held) and held.pointer != pointer { return }
+  if @tool == :split { return toggle_split(row, nearest_edge(position)) }
+  signal = pad.sketch.trace.signals[row]
+  @drag = Drag {
+    pointer,
+    gesture: Gesture(signal, @trace.length, position, erases: @tool == :erase),
+  }
+}
+
+pub fn move_to(pointer: Int, position: F64) {
+  if @drag?.pointer == pointer and edit @drag is some(held) { held.gesture.move_to(position) }
+}
+
+pub fn release(pointer: Int) {
+  if @drag?.pointer == pointer { finish() }
+}
+
+pub fn try_length(length: Length) { @tried_length = length }
+
+pub fn finish() {
+  drawn = copy @trace
+  abandon()
+  pad.change(sketch => sketch.trace = copy drawn)
+}
+
+pub fn abandon() {
+  @drag = none
+  @tried_length = none
+}
+
+pub fn toggle_split(row: Int, edge: Int) {
+  pad.change(sketch => sketch.trace = sketch.trace.with_split_toggled(row, edge))
+}
+
+pub fn flip(row: Int, tick: Int) { pad.change(sketch => sketch.trace.signals[row].flip(tick)) }
