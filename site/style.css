@@ -46,3 +46,7 @@
 .verdict::before { content: attr(data-mark) " "; }
 
 .app code { padding: 0; border: 0; background: none; font-family: var(--mono); }
+
+/* A field that looks like plain text until it's wanted. */
+.quiet { min-width: 0; min-height: 0; padding: 0.25rem 0.4rem; box-shadow: none; }
+.quiet:not(:hover, :focus) { border-color: transparent; background: none; }

@@ -1,4 +1,5 @@
 import icons { Icon }
+import widgets/toasts
 import widgets/tooltips
 import ./board { Board }
 import ./controls { IconButton }
@@ -23,5 +24,6 @@ view Page() {
       <aside class="aside"><Why/></aside>
     </main>
     <tooltips.Tooltips/>
+    <toasts.ToastList/>
   </div>
 }

@@ -29,3 +29,8 @@ pub fn drag(tab: BrowserTab, lane: Str, from: F64, to: F64) {
 }
 
 pub fn click_at(tab: BrowserTab, lane: Str, position: F64) { drag(tab, lane, position, position) }
+
+pub fn enter(tab: BrowserTab, field: Str, text: Str) {
+  tab.type(field, text)
+  tab.press("enter")
+}

@@ -1,6 +1,10 @@
 // A signal's track.
+import icons { Icon }
+import widgets/toasts
+import ./controls { IconButton }
 import ./drawing
 import ./lane { Bar, Beyond, Highlights, Lane, position }
+import ./pad
 import ./playhead
 import ./rules/signal { Signal }
 
@@ -8,7 +12,7 @@ pub view SignalRow(row: Int, signal: Signal) {
   live evidence = playhead.evidence.on_signal(playhead.parts, signal.name)
 
   <div class="track signal" data-signal={signal.name}>
-    <div class="track-label">{signal.name}</div>
+    <SignalLabel name={signal.name}/>
     <Lane
       label="Draw {signal.name}"
       reading="{signal.values[playhead.tick]}"
@@ -30,5 +34,34 @@ pub view SignalRow(row: Int, signal: Signal) {
       }
     </Lane>
     <Beyond spans={@evidence}/>
+  </div>
+}
+
+view SignalLabel(name: Str) {
+  fn rename(typed: Str) {
+    wanted = typed.trim()
+    if wanted == name { return }
+    if pad.sketch.objection_to_name(wanted) is some(objection) { return toasts.show(objection) }
+    pad.change(sketch => sketch.rename_signal(name, wanted))
+  }
+
+  fn remove() {
+    if pad.sketch.reads_signal(name) {
+      return toasts.show("A requirement still uses {name}, so it can’t be removed.")
+    }
+
+    pad.change(sketch => sketch.remove_signal(name))
+  }
+
+  <div class="track-label">
+    <input
+      class="quiet"
+      aria-label="Name of {name}"
+      spellcheck="false"
+      autocapitalize="off"
+      value={name}
+      on.change={rename(value)}
+    />
+    <IconButton label="Remove {name}" on.click={remove()}><Icon name={icons.x}/></IconButton>
   </div>
 }

@@ -1,7 +1,9 @@
-// The drawing tools, and the trace's length.
+// The drawing tools, and the controls for the trace as a whole.
 import icons { Icon }
 import ./drawing { Tool }
+import ./pad
 import ./rules/signal { max_ticks }
+import ./rules/trace { max_signals }
 
 pub view Toolbar() {
   <div class="tools">
@@ -33,5 +35,12 @@ pub view Toolbar() {
       />
       <output>{drawing.trace.length.with_noun("tick", "ticks")}</output>
     </label>
+    <button
+      class="ghost small"
+      disabled={pad.sketch.trace.signals.size >= max_signals}
+      on.click={pad.change(sketch => sketch.add_signal(sketch.unused_name()))}
+    >
+      <Icon name={icons.plus}/>"Add signal"
+    </button>
   </div>
 }

@@ -80,6 +80,8 @@
 
 /* A signal is drawn as a waveform. */
 .signal .lane { height: 2.9rem; }
+.signal input { flex: 1; color: var(--ink); font-family: var(--mono); font-weight: 700; }
+.signal .icon { color: var(--muted-foreground); }
 .stretch { inset-block: 0.55rem; border-bottom: 2px solid var(--ink); }
 .stretch.high { border: 2px solid var(--ink); border-bottom: 0; border-radius: 3px 3px 0 0; background: var(--ink-wash); }
 

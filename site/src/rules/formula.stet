@@ -28,3 +28,12 @@ pub fn Formula.part_count(self) -> Int { 1 + @operands().sum(operand => operand.
 pub fn Formula.signals(self) -> List<Text> {
   if self is :signal(name) { [name] } else { @operands().flat_map(operand => operand.signals()) }
 }
+
+pub fn Formula.renamed(self, from: Str, to: Str) -> Formula {
+  match self {
+    :signal(name) => :signal(if name == from { to } else { name })
+    :prefix(operator, operand) => :prefix(operator, operand.renamed(from, to))
+    :infix(operator, left, right) =>
+      :infix(operator, left.renamed(from, to), right.renamed(from, to))
+  }
+}

@@ -1,6 +1,8 @@
 // A sketch is one sheet of the pad: a trace, and the requirements that are tried on it.
 import ./formula { Formula }
-import ./trace { Trace }
+import ./parser { is_signal_name, max_name_size }
+import ./signal { Signal }
+import ./trace { Trace, max_signals }
 
 pub const max_requirements = 4
 
@@ -10,3 +12,43 @@ pub data Sketch { title: Text, note: Text = "", trace: Trace, requirements: Requ
 
 // Requirements are known by the letters A, B and so on.
 pub fn letter(index: Int) -> Text { "{Char(u8('A' + index))}" }
+
+pub fn Sketch.reads_signal(self, name: Str) -> Bool {
+  @requirements.any(formula => formula.signals().has(name))
+}
+
+// Why a signal can't be given this name, or none if it can.
+pub fn Sketch.objection_to_name(self, name: Str) -> Text? {
+  if @trace.find(name) is not none { return "There’s already a signal called {name}." }
+  if is_signal_name(name) { return none }
+  "A signal’s name is one word of up to {max_name_size} letters, digits and underscores. "
+    + "It can’t be an operator, or begin with a digit."
+}
+
+pub fn Sketch.unused_name(self) -> Text {
+  var number = 1
+  while @trace.find("signal{number}") is not none { number += 1 }
+  "signal{number}"
+}
+
+pub fn Sketch.add_signal(edit self, name: Str) {
+  if @trace.signals.size >= max_signals or @objection_to_name(name) is not none { return }
+  @change_signals(signals => signals.push(Signal { name }))
+}
+
+pub fn Sketch.rename_signal(edit self, from: Str, to: Str) {
+  if @objection_to_name(to) is not none { return }
+  @requirements = @requirements.map(formula => formula.renamed(from, to))
+  @change_signals(signals => {
+    for edit signal in signals {
+      if signal.name == from { signal.name = to }
+    }
+  })
+}
+
+pub fn Sketch.remove_signal(edit self, name: Str) {
+  if @reads_signal(name) { return }
+  @change_signals(signals => signals.retain(signal => signal.name != name))
+}
+
+fn Sketch.change_signals(edit self, change: fn(edit List<Signal>)) { change(edit @trace.signals) }
