@@ -1,21 +1,78 @@
 // A requirement, with a computed track for each of its parts.
+import icons { Icon }
+import ./controls { IconButton }
+import ./formula_field { FormulaField }
 import ./lane { Bar, Beyond, Highlights, ScrubLane }
+import ./pad
 import ./playhead
 import ./rules/notation
 import ./rules/parts { Part, runs_of }
 import ./rules/signal { Span }
-import ./rules/sketch { letter }
+import ./rules/sketch { letter, max_requirements }
 import ./rules/verdict { Verdict }
 
 pub view Requirement(index: Int, parts: [Part]) {
-  <section class="requirement" aria-label="Requirement {letter(index)}">
+  var wants_fold = false
+  live name = letter(index)
+  live is_explained = index == playhead.requirement
+
+  // The part that's being explained is never hidden.
+  live is_folded = @wants_fold and not (@is_explained and playhead.row > 0)
+
+  fn toggle_fold() {
+    @wants_fold = not @is_folded
+    if @is_explained { playhead.select(index, []) }
+  }
+
+  <section class="requirement" aria-label="Requirement {@name}">
     <header>
-      <span class="letter" class.current={index == playhead.requirement}>{letter(index)}</span>
-      <code>{notation.write(parts[0].formula)}</code>
-      <VerdictBadge verdict={parts[0].track[playhead.tick]}>" at {playhead.tick}"</VerdictBadge>
+      <button
+        class="plain letter"
+        aria-label="Explain {@name}"
+        aria-pressed={@is_explained}
+        on.click={playhead.select(index, [])}
+      >
+        {@name}
+      </button>
+      <FormulaField index={index} formula={parts[0].formula}/>
+      <div class="actions">
+        <VerdictBadge verdict={parts[0].track[playhead.tick]}>" at {playhead.tick}"</VerdictBadge>
+        <IconButton
+          label="{if @is_folded { "Show" } else { "Hide" }} the parts of {@name}"
+          on.click={toggle_fold()}
+        >
+          if @is_folded {
+            <Icon name={icons.chevron_down}/>
+          } else {
+            <Icon name={icons.chevron_up}/>
+          }
+        </IconButton>
+        <CopyAndRemove index={index}/>
+      </div>
     </header>
-    for row, part in parts key row { <PartRow index={index} row={row} part={part}/> }
+    for row, part in parts key row {
+      if row == 0 or not @is_folded { <PartRow index={index} row={row} part={part}/> }
+    }
   </section>
+}
+
+view CopyAndRemove(index: Int) {
+  count = pad.sketch.requirements.size
+
+  <IconButton
+    label="Try a variation of {letter(index)}"
+    disabled={count >= max_requirements}
+    on.click={pad.change(sketch => sketch.copy_requirement(index))}
+  >
+    <Icon name={icons.copy_plus}/>
+  </IconButton>
+  <IconButton
+    label="Remove requirement {letter(index)}"
+    disabled={count == 1}
+    on.click={pad.change(sketch => sketch.remove_requirement(index))}
+  >
+    <Icon name={icons.x}/>
+  </IconButton>
 }
 
 pub view VerdictBadge(verdict: Verdict, children: view()) {

@@ -91,15 +91,19 @@
 .requirement > header {
   position: sticky;
   left: 0;
-  display: flex;
-  flex-wrap: wrap;
+  display: grid;
+  grid-template-columns: auto minmax(0, 1fr) auto;
   align-items: center;
-  gap: 0.3rem 0.5rem;
+  gap: 0.2rem 0.5rem;
   width: 100cqw;
   padding: 0.5rem 0.75rem;
 }
 
-.requirement > header .verdict { min-width: 9.5rem; text-align: center; }
+.requirement > header > input { font-family: var(--mono); }
+.requirement .actions { grid-area: 1 / 3; display: flex; align-items: center; }
+.requirement .actions .verdict { min-width: 9.5rem; margin-right: 0.3rem; text-align: center; }
+.reading { grid-area: 2 / 2 / auto / -1; margin: 0; font-size: 0.8rem; }
+.reading:not(.danger) { color: var(--muted-foreground); }
 
 .letter {
   display: inline-grid;
@@ -112,7 +116,7 @@
   font-weight: 700;
 }
 
-.letter.current { background: var(--ink); color: var(--paper); }
+.letter[aria-pressed=true] { background: var(--ink); color: var(--paper); }
 
 .part .track-label { overflow: hidden; font-size: 0.82rem; }
 .part .track-label.nested { padding-left: calc(0.35rem + min(var(--depth), 8) * 0.8rem); }

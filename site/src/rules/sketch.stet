@@ -1,5 +1,5 @@
 // A sketch is one sheet of the pad: a trace, and the requirements that are tried on it.
-import ./formula { Formula }
+import ./formula { Formula, max_parts }
 import ./parser { is_signal_name, max_name_size }
 import ./signal { Signal }
 import ./trace { Trace, max_signals }
@@ -52,3 +52,33 @@ pub fn Sketch.remove_signal(edit self, name: Str) {
 }
 
 fn Sketch.change_signals(edit self, change: fn(edit List<Signal>)) { change(edit @trace.signals) }
+
+// The signals that a formula names and the sketch doesn't have.
+pub fn Sketch.missing_signals(self, formula: Formula) -> List<Text> {
+  var missing = List<Text>()
+  for name in formula.signals() {
+    if @trace.find(name) is none and not missing.has(name) { missing.push(name) }
+  }
+
+  missing
+}
+
+pub fn Sketch.has_room_for(self, formula: Formula) -> Bool {
+  formula.part_count() <= max_parts
+    and @trace.signals.size + @missing_signals(formula).size <= max_signals
+}
+
+// Adds any signals that the formula needs.
+pub fn Sketch.set_requirement(edit self, index: Int, formula: Formula) {
+  if not @has_room_for(formula) { return }
+  for name in @missing_signals(formula) { @add_signal(name) }
+  @requirements[index] = formula
+}
+
+pub fn Sketch.copy_requirement(edit self, index: Int) {
+  if @requirements.size < max_requirements { @requirements.push(@requirements[index]) }
+}
+
+pub fn Sketch.remove_requirement(edit self, index: Int) {
+  if @requirements.size > 1 { _ = @requirements.remove(index) }
+}
