@@ -2,6 +2,7 @@
 @import "./styles/frame.css";
 @import "./styles/board.css";
 @import "./styles/panels.css";
+@import "./styles/picker.css";
 
 @palette { color: #3b4fc4; gray: warm }
 

@@ -4,6 +4,7 @@ import ./controls { IconButton }
 import ./formula_field { FormulaField }
 import ./lane { Bar, Beyond, Highlights, ScrubLane }
 import ./pad
+import ./picker { Picker }
 import ./playhead
 import ./rules/notation
 import ./rules/parts { Part, runs_of }
@@ -86,12 +87,12 @@ view PartRow(index: Int, row: Int, part: Part) {
 
   <div
     class="track part"
+    class.leaf={part.formula is :signal(_)}
     class.selected={@is_explained and row == playhead.row}
     data-part="{letter(index)}{row}"
   >
     <div class="track-label" style.--depth={part.path.size} class.nested={row > 0}>
-      <span class="operator">{notation.head(part.formula)}</span>
-      if row > 0 and part.formula is not :signal(_) { <code title={@text}>{@text}</code> }
+      <Picker key={part.path} index={index} part={part}/>
     </div>
     <ScrubLane
       label="{letter(index)}: {@text}"

@@ -31,7 +31,7 @@ pub view Why() {
     <p class="key">
       "The "
       <mark>"highlighted ticks"</mark>
-      " are enough to fix this verdict. Drag along any computed track to ask about another."
+      " are enough to determine this verdict. Drag along any computed track to ask about another."
     </p>
   </section>
 }

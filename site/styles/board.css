@@ -2,7 +2,7 @@
 .board-scroll { overflow-x: auto; container-type: inline-size; }
 
 .board {
-  --label-width: clamp(12rem, 26cqw, 22rem);
+  --label-width: clamp(12rem, 23cqw, 18rem);
   --beyond-width: 3.2rem;
   --tick: calc(100% / var(--ticks));
   min-width: calc(var(--label-width) + var(--ticks) * 12px + var(--beyond-width));
@@ -135,8 +135,6 @@
   opacity: 0.6;
 }
 
-.track-label > code { overflow: hidden; color: var(--muted-foreground); font-size: 0.72rem; text-overflow: ellipsis; white-space: nowrap; }
-
 .run {
   inset-block: 0.36rem;
   display: grid;
@@ -150,6 +148,12 @@
 }
 
 .run::before { content: attr(data-mark); }
+
+/* A signal that's false isn't a fault, so it's drawn as a small waveform and not in red. */
+.leaf .run { border-radius: 0; box-shadow: none; }
+.leaf .run::before { content: none; }
+.leaf .holds { border: 1.5px solid var(--ink); border-bottom: 0; background: var(--ink-wash); }
+.leaf .failed { border-bottom: 1.5px solid var(--ink); background: none; }
 
 /* Drawing. The pointer's shape says what a press will do. */
 .tools { display: flex; flex-wrap: wrap; align-items: center; gap: 0.4rem 0.8rem; margin-bottom: 0.5rem; padding: 0.55rem 0.75rem; border-bottom: 1px solid var(--border); }

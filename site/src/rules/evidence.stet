@@ -1,4 +1,4 @@
-// Finds the ticks that explain a verdict. They're enough to fix it: whatever is redrawn outside
+// Finds the ticks that explain a verdict. They're enough to settle it: whatever is redrawn outside
 // them, the verdict stays the same.
 import ./formula { Formula, Infix, Interval, Prefix }
 import ./parts { Part, marked_spans }
