@@ -3,6 +3,7 @@ import widgets/toasts
 import widgets/tooltips
 import ./board { Board }
 import ./controls { IconButton }
+import ./examples_view { Examples }
 import ./pad
 import ./toolbar { Toolbar }
 import ./why_view { Why }
@@ -22,6 +23,7 @@ view Page() {
       <p class="about">{pad.sketch.note}</p>
       <section class="panel sheet" aria-label="Trace"><Toolbar/><Board/></section>
       <aside class="aside"><Why/></aside>
+      <Examples/>
     </main>
     <tooltips.Tooltips/>
     <toasts.ToastList/>

@@ -22,7 +22,7 @@ pub view Board() {
 view Ruler() {
   length = drawing.trace.length
 
-  <div class="track ruler" class.crowded={length > 32}>
+  <div id="ruler" class="track ruler" class.crowded={length > 32}>
     <div class="track-label">"Tick"</div>
     <ScrubLane label="Playhead" reading="Playhead">
       for tick in 0..length {

@@ -7,14 +7,16 @@ html, body { background: var(--desk); }
 .masthead h1 { display: flex; align-items: center; gap: 0.5rem; margin: 0 auto 0 0; font-size: 1.15rem; }
 .masthead h1 svg { color: var(--ink); }
 
-.app main { display: grid; grid-template-columns: minmax(0, 1fr) 20rem; gap: 0.75rem 1rem; align-items: start; }
+.app main { display: grid; grid-template-columns: minmax(0, 1fr) 20rem; grid-template-rows: auto auto 1fr; gap: 0.75rem 1rem; align-items: start; }
 .about { grid-column: 1 / -1; }
 
 .panel { border: 1px solid var(--border); border-radius: 0.75rem; background: var(--paper); box-shadow: 0 1px 3px #0000000a; }
 .panel h2 { margin: 0; font-size: 1rem; }
 .sheet { grid-column: 1; overflow: clip; }
+.aside { grid-row: span 2; position: sticky; top: 0.75rem; }
 
 @media (max-width: 1050px) {
   .app { padding-inline: 0.6rem; }
-  .app main { grid-template-columns: minmax(0, 1fr); }
+  .app main { grid-template: none / minmax(0, 1fr); }
+  .aside { grid-row: auto; position: static; }
 }

@@ -28,3 +28,17 @@
 .why p { margin: 0.1rem 0 0; color: var(--muted-foreground); }
 .why .key { padding-top: 0.6rem; border-top: 1px solid var(--border); font-size: 0.8rem; }
 .why mark { padding-inline: 0.2rem; border-radius: 3px; background: var(--marker); color: var(--foreground); }
+
+.examples { grid-column: 1; padding: 0.75rem 1rem; font-size: 0.88rem; outline: none; }
+.examples > header { display: flex; flex-wrap: wrap; align-items: center; gap: 0.5rem; margin-bottom: 0.5rem; }
+.examples > header button { margin-left: auto; }
+.examples > p { margin: 0; }
+.examples input { width: 100%; min-width: 8rem; font-weight: 600; }
+.examples select { width: 8rem; }
+.outcome { display: inline-grid; justify-items: start; }
+.outcome small { font-weight: 600; white-space: nowrap; }
+
+.thumbnail { padding: 0.2rem 0.35rem; border: 1px solid var(--border); border-radius: 6px; }
+.thumbnail:hover, .thumbnail[aria-pressed=true] { border-color: var(--ink); box-shadow: 0 0 0 1px var(--ink); }
+.thumbnail svg { display: block; width: 8rem; fill: var(--ink); }
+.thumbnail .baseline { opacity: 0.3; }

@@ -1,13 +1,22 @@
 // A sketch as plain text. What's read may have been written by anyone, so all of it is checked.
 import ./parser { is_signal_name, parse }
 import ./signal { Signal }
-import ./sketch { Requirements, Sketch }
+import ./sketch { Example, Requirements, Sketch, max_examples }
 import ./trace { Length, Trace, max_signals }
+import ./verdict { Verdict }
 
 // Each signal is its name and its picture.
 pub data SavedTrace { length: Length, signals: List<(Text, Text)> }
 
-pub data SavedSketch { title: Text, note: Text = "", trace: SavedTrace, requirements: List<Text> }
+pub data SavedExample { name: Text, intended: Verdict, trace: SavedTrace }
+
+pub data SavedSketch {
+  title: Text,
+  note: Text = "",
+  trace: SavedTrace,
+  requirements: List<Text>,
+  examples: List<SavedExample> = [],
+}
 
 pub fn SavedSketch.read(self) -> Sketch? {
   trace = try @trace.read()
@@ -16,7 +25,21 @@ pub fn SavedSketch.read(self) -> Sketch? {
     return none
   }
 
-  Sketch { title: @title, note: @note, trace, requirements: try Requirements.of(formulas) }
+  if @examples.size > max_examples { return none }
+  var sketch = Sketch {
+    title: @title,
+    note: @note,
+    trace,
+    requirements: try Requirements.of(formulas),
+  }
+
+  for example in @examples {
+    kept = try example.trace.read()
+    if kept.names() != trace.names() { return none }
+    sketch.examples.push(Example { name: example.name, trace: kept, intended: example.intended })
+  }
+
+  sketch
 }
 
 fn SavedTrace.read(self) -> Trace? {

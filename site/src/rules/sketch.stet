@@ -1,14 +1,25 @@
-// A sketch is one sheet of the pad: a trace, and the requirements that are tried on it.
+// A sketch is one sheet of the pad: a trace, some requirements, and the examples they're tried on.
 import ./formula { Formula, max_parts }
 import ./parser { is_signal_name, max_name_size }
 import ./signal { Signal }
 import ./trace { Trace, max_signals }
+import ./verdict { Verdict }
 
 pub const max_requirements = 4
+pub const max_examples = 30
 
 pub type Requirements = List<Formula> where 1 <= it.size <= max_requirements
 
-pub data Sketch { title: Text, note: Text = "", trace: Trace, requirements: Requirements }
+// `intended` is the verdict that a requirement ought to give the trace at tick 0.
+pub data Example { name: Text, trace: Trace, intended: Verdict }
+
+pub data Sketch {
+  title: Text,
+  note: Text = "",
+  trace: Trace,
+  requirements: Requirements,
+  examples: List<Example> = [],
+}
 
 // Requirements are known by the letters A, B and so on.
 pub fn letter(index: Int) -> Text { "{Char(u8('A' + index))}" }
@@ -51,7 +62,11 @@ pub fn Sketch.remove_signal(edit self, name: Str) {
   @change_signals(signals => signals.retain(signal => signal.name != name))
 }
 
-fn Sketch.change_signals(edit self, change: fn(edit List<Signal>)) { change(edit @trace.signals) }
+// The examples always have the same signals as the trace on the board.
+fn Sketch.change_signals(edit self, change: fn(edit List<Signal>)) {
+  change(edit @trace.signals)
+  for edit example in @examples { change(edit example.trace.signals) }
+}
 
 // The signals that a formula names and the sketch doesn't have.
 pub fn Sketch.missing_signals(self, formula: Formula) -> List<Text> {
@@ -81,4 +96,17 @@ pub fn Sketch.copy_requirement(edit self, index: Int) {
 
 pub fn Sketch.remove_requirement(edit self, index: Int) {
   if @requirements.size > 1 { _ = @requirements.remove(index) }
+}
+
+pub fn Sketch.is_trace_kept(self) -> Bool { @examples.any(example => example.trace == @trace) }
+
+pub fn Sketch.can_keep_trace(self) -> Bool {
+  not @is_trace_kept() and @examples.size < max_examples
+}
+
+pub fn Sketch.keep_trace(edit self, intended: Verdict) {
+  if not @can_keep_trace() { return }
+  var number = @examples.size + 1
+  while @examples.any(example => example.name == "Example {number}") { number += 1 }
+  @examples.push(Example { name: "Example {number}", trace: @trace, intended })
 }

@@ -1,0 +1,54 @@
+import test_tabs { css, open_tab }
+import ./reading { enter, true_stretches }
+
+with test_tabs
+
+test "each requirement is checked against what each example intends" {
+  tab = open_tab("/")
+  expect tab.texts(css(".outcome"))
+    == ["undecided", "undecided", "fails", "undecided not as intended"]
+  expect tab.texts(css(".score")) == ["A: 2 of 2 as intended", "B: 1 of 2 as intended"]
+
+  enter(tab, "Formula A", "always (request implies within 4 grant)")
+  expect tab.texts(css(".outcome"))[0] == "fails not as intended"
+  tab.type("Intended for Just in time", "fails")
+  expect tab.texts(css(".score")) == ["A: 2 of 2 as intended", "B: 0 of 2 as intended"]
+}
+
+test "a trace is kept once, and can be put back on the board" {
+  tab = open_tab("/")
+  tab.click("Keep this trace")
+  expect tab.is_disabled("This trace is kept")
+  expect tab.texts(css(".score")) == ["A: 3 of 3 as intended", "B: 1 of 3 as intended"]
+  enter(tab, "Name of example 3", "Mine")
+  enter(tab, "Name of example 3", " ")
+
+  tab.click("Open One tick late")
+  expect true_stretches(tab, "grant") == "tick 8" and tab.is_visible("12 ticks")
+  tab.click("Open Mine")
+  expect true_stretches(tab, "grant") == "ticks 5–6, ticks 16–17"
+}
+
+test "an example's thumbnail shows its own stretches" {
+  tab = open_tab("/")
+  grant = css("[aria-label='Open One tick late'] .pulse[y='12']")
+  expect tab.attribute(grant, "x") == "8" and tab.attribute(grant, "width") == "1"
+}
+
+test "the examples follow the signals as they're renamed and added" {
+  tab = open_tab("/")
+  enter(tab, "Name of grant", "ack")
+  tab.click("Add signal")
+  expect tab.texts(css(".score"))[0] == "A: 2 of 2 as intended"
+  tab.click("Open One tick late")
+  expect true_stretches(tab, "ack") == "tick 8" and tab.is_visible("Draw signal1")
+}
+
+test "examples can all be deleted, and Undo brings one back" {
+  tab = open_tab("/")
+  tab.click("Delete Just in time")
+  tab.click("Delete One tick late")
+  expect tab.count(css(".score")) == 0 and tab.has_text(css(".examples"), "Keep a trace and say")
+  tab.click("Undo")
+  expect tab.value("Name of example 1") == "One tick late"
+}
