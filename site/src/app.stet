@@ -1,10 +1,12 @@
 import icons { Icon }
+import widgets/tabs
 import widgets/toasts
 import widgets/tooltips
 import ./board { Board }
 import ./controls { IconButton }
 import ./examples_view { Examples }
 import ./pad
+import ./sketch_tabs { About, SketchTabs }
 import ./toolbar { Toolbar }
 import ./why_view { Why }
 
@@ -19,12 +21,15 @@ view Page() {
         <Icon name={icons.redo_2}/>
       </IconButton>
     </header>
-    <main>
-      <p class="about">{pad.sketch.note}</p>
-      <section class="panel sheet" aria-label="Trace"><Toolbar/><Board/></section>
-      <aside class="aside"><Why/></aside>
-      <Examples/>
-    </main>
+    <SketchTabs/>
+    <tabs.Panel id="sketches">
+      <main key={pad.notebook.open}>
+        <About/>
+        <section class="panel sheet" aria-label="Trace"><Toolbar/><Board/></section>
+        <aside class="aside"><Why/></aside>
+        <Examples/>
+      </main>
+    </tabs.Panel>
     <tooltips.Tooltips/>
     <toasts.ToastList/>
   </div>

@@ -19,6 +19,15 @@ pub live row = @parts.find_where(part => part.path == @wanted_path) else 0
 
 pub live evidence = Evidence(@parts, @row, @tick)
 
+live open_sketch = pad.notebook.open
+
+task rewind {
+  restart on @open_sketch
+
+  @wanted_tick = 0
+  select(0, [])
+}
+
 pub fn move_to(target: Int) { @wanted_tick = target.clamp(0, drawing.trace.length - 1) }
 
 pub fn select(index: Int, path: [Int]) {

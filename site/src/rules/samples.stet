@@ -19,7 +19,74 @@ const deadline = SavedSketch {
   ],
 }
 
-pub fn samples() -> List<Sketch> { [deadline].map(sample => read(sample)) }
+const brackets = SavedSketch {
+  title: "Brackets",
+  note: "B is what A means without its brackets, and it holds though a request is ignored. "
+    + "Press the letter B to see why.",
+  trace: handshake("..#.....#.......", "....#"),
+  requirements: [
+    "always (request implies within 3 grant)",
+    "always request implies within 3 grant",
+  ],
+  examples: [
+    example("Still waiting", :undecided, handshake("###", "")),
+    example("Ignored", :failed, handshake(".#......", "")),
+  ],
+}
+
+const same_tick = SavedSketch {
+  title: "Does now count?",
+  note: "B lets a grant answer a request that’s made on the very same tick, and A doesn’t. "
+    + "Drag the second grant one tick to the right, and they agree.",
+  trace: handshake("..#.....#.......", "....#...#"),
+  requirements: [
+    "always (request implies within 1..3 grant)",
+    "always (request implies within 3 grant)",
+  ],
+  examples: [
+    example("A tick later", :undecided, handshake(".#......", "..#")),
+    example("The same tick", :failed, handshake(".#......", ".#")),
+  ],
+}
+
+const until = SavedSketch {
+  title: "Until",
+  note: "A request should be held until it’s granted, but B only checks the two ends. "
+    + "Draw over the gap in request, and A holds too.",
+  trace: handshake("####..####......", "..........##"),
+  requirements: ["request until grant", "request and eventually grant"],
+  examples: [
+    example("Held", :holds, handshake("#####...", ".....#")),
+    example("Withdrawn", :failed, handshake("##......", ".....#")),
+  ],
+}
+
+const settling = SavedSketch {
+  title: "Settling down",
+  note: "A asks for a grant that stays on for four ticks. B has the same words in another order, "
+    + "and accepts one that flickers. Stretch a pulse until A holds.",
+  trace: handshake("#...............", "..##..#..##"),
+  requirements: [
+    "request implies within 6 throughout 3 grant",
+    "request implies throughout 3 within 6 grant",
+  ],
+  examples: [
+    example("Steady", :holds, handshake("#...........", "...####")),
+    example("One blip", :failed, handshake("#...........", "....#")),
+  ],
+}
+
+pub fn samples() -> List<Sketch> {
+  [deadline, brackets, same_tick, until, settling].map(sample => read(sample))
+}
+
+pub fn blank() -> Sketch {
+  read(SavedSketch {
+    title: "Untitled",
+    trace: handshake(".".repeat(24), ""),
+    requirements: ["eventually grant"],
+  })
+}
 
 fn read(sample: SavedSketch) -> Sketch { sample.read() else panic("a sample is misspelled") }
 

@@ -1,0 +1,52 @@
+import test_tabs { css, open_tab, role }
+import ./reading { click_at, enter, true_stretches }
+
+with test_tabs
+
+test "each sample shows the difference that its note describes" {
+  tab = open_tab("/")
+  cases = [
+    ("Brackets", "fails", "holds"),
+    ("Does now count?", "fails", "undecided"),
+    ("Until", "fails", "holds"),
+    ("Settling down", "fails", "holds"),
+  ]
+  for (title, a, b) in cases {
+    tab.click(role(:tab, title))
+    expect tab.texts(css(".requirement .verdict")) == ["{a} at 0", "{b} at 0"]
+    expect tab.texts(css(".score")) == ["A: 2 of 2 as intended", "B: 1 of 2 as intended"]
+  }
+}
+
+test "a blank sketch is named and drawn on without touching the others" {
+  tab = open_tab("/")
+  click_at(tab, "B: eventually grant", 7.5)
+  tab.click("New sketch")
+  tab.click("Blank sketch")
+  expect tab.is_visible("Why A is undecided at tick 0")
+  enter(tab, "Title", "Arbiter")
+  click_at(tab, "Draw grant", 3.5)
+  tab.click(role(:tab, "Deadline"))
+  expect true_stretches(tab, "grant") == "ticks 5–6, ticks 16–17"
+  tab.click(role(:tab, "Arbiter"))
+  expect true_stretches(tab, "grant") == "tick 3"
+}
+
+test "what's half typed stays with its own sketch" {
+  tab = open_tab("/")
+  tab.type("Formula A", "always (")
+  tab.type("Note", "Mine")
+  tab.click(role(:tab, "Brackets"))
+  expect tab.value("Formula A") == "always (request implies within 3 grant)"
+    and tab.value("Note") != "Mine"
+  tab.click(role(:tab, "Deadline"))
+  expect tab.value("Note") == "Mine"
+}
+
+test "all but one sketch can be deleted, and Undo brings one back" {
+  tab = open_tab("/")
+  for _ in 0..4 { tab.click("Delete this sketch") }
+  expect tab.texts(role(:tab)) == ["Settling down"] and tab.is_disabled("Delete this sketch")
+  tab.click("Undo")
+  expect tab.texts(role(:tab)) == ["Until", "Settling down"]
+}
