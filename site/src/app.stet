@@ -6,6 +6,7 @@ import ./board { Board }
 import ./controls { IconButton }
 import ./examples_view { Examples }
 import ./pad
+import ./sharing { ShareButton }
 import ./sketch_tabs { About, SketchTabs }
 import ./toolbar { Toolbar }
 import ./why_view { Why }
@@ -20,6 +21,7 @@ view Page() {
       <IconButton label="Redo" disabled={not pad.history.can_redo()} on.click={pad.step_forward()}>
         <Icon name={icons.redo_2}/>
       </IconButton>
+      <ShareButton/>
     </header>
     <SketchTabs/>
     <tabs.Panel id="sketches">

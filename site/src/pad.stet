@@ -1,10 +1,20 @@
-// The sketches, and their history.
+// The sketches and their history. Each change is saved in the browser as it's made.
+import json
+import storage
 import extra/undo
 import ./rules/notebook { Notebook }
 import ./rules/samples { samples }
+import ./rules/saved { SavedNotebook }
 import ./rules/sketch { Sketch }
 
-pub var notebook = Notebook { sketches: samples() }
+live slot = storage.slot(
+  "notebook",
+  SavedNotebook.of(Notebook { sketches: samples() }),
+  from_text: text => readable(text),
+  on.outside_change: catch_up(),
+)
+
+pub var notebook = stored()
 pub var history = undo.History<Notebook>.new(max_steps: 200)
 
 pub live sketch = @notebook.sketches[@notebook.open]
@@ -20,13 +30,40 @@ pub fn add(added: Sketch) { commit(@notebook.with_added(added)) }
 
 pub fn remove_open() { commit(@notebook.without_open()) }
 
-pub fn open(index: Int) { @notebook.open = index }
+pub fn open(index: Int) {
+  @notebook.open = index
+  save()
+}
 
-pub fn step_back() { @history.undo(edit @notebook) }
+pub fn step_back() {
+  if @history.undo(edit @notebook) { save() }
+}
 
-pub fn step_forward() { @history.redo(edit @notebook) }
+pub fn step_forward() {
+  if @history.redo(edit @notebook) { save() }
+}
 
 fn commit(take changed: Notebook) {
   if changed == @notebook { return }
   @history.record(replace(edit @notebook, changed))
+  save()
+}
+
+fn save() { @slot.set(SavedNotebook.of(@notebook)) }
+
+fn readable(text: Str) -> SavedNotebook? {
+  saved = try json.try_decode<SavedNotebook>(text)
+  if saved.read() is none { none } else { saved }
+}
+
+fn stored() -> Notebook {
+  @slot.value.read() else panic("the slot only takes what's readable")
+}
+
+// Takes in another tab's edits. The history has to go, or Undo would erase them.
+fn catch_up() {
+  sketches = stored().sketches
+  if sketches == @notebook.sketches { return }
+  @notebook = Notebook { open: min(@notebook.open, sketches.size - 1), sketches }
+  @history.clear()
 }

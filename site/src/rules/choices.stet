@@ -5,7 +5,7 @@ import ./formula { Delay, Formula, Infix, Interval, Prefix }
 const usual_interval = Interval { first: 0, last: 5 }
 
 // Returns the formula with `part` in place of whatever `path` leads to.
-pub fn with_part(formula: Formula, path: [Int], part: Formula) -> Formula {
+pub fn with_part(formula: Formula, path: [Int], take part: Formula) -> Formula {
   side = path.first() else return part
   match formula {
     :signal(_) => formula

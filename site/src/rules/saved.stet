@@ -1,4 +1,8 @@
 // A sketch as plain text. What's read may have been written by anyone, so all of it is checked.
+import codec
+import json { Json }
+import ./notation
+import ./notebook { Notebook }
 import ./parser { is_signal_name, parse }
 import ./signal { Signal }
 import ./sketch { Example, Requirements, Sketch, max_examples }
@@ -16,6 +20,19 @@ pub data SavedSketch {
   trace: SavedTrace,
   requirements: List<Text>,
   examples: List<SavedExample> = [],
+}
+
+pub data SavedNotebook { sketches: List<SavedSketch>, open: Int }
+
+pub SavedTrace is Json
+pub SavedExample is Json
+pub SavedSketch is Json
+pub SavedNotebook is Json
+
+pub fn SavedNotebook.read(self) -> Notebook? {
+  sketches = @sketches.filter_map(sketch => sketch.read())
+  if sketches.size < @sketches.size or not (0 <= @open < sketches.size) { return none }
+  Notebook { sketches, open: @open }
 }
 
 pub fn SavedSketch.read(self) -> Sketch? {
@@ -51,4 +68,40 @@ fn SavedTrace.read(self) -> Trace? {
   }
 
   trace
+}
+
+pub fn SavedNotebook.of(notebook: Notebook) -> SavedNotebook {
+  SavedNotebook {
+    sketches: notebook.sketches.map(sketch => SavedSketch.of(sketch)),
+    open: notebook.open,
+  }
+}
+
+fn SavedSketch.of(sketch: Sketch) -> SavedSketch {
+  SavedSketch {
+    title: sketch.title,
+    note: sketch.note,
+    trace: SavedTrace.of(sketch.trace),
+    requirements: sketch.requirements.map(formula => notation.write(formula)),
+    examples: sketch.examples.map(example => SavedExample {
+      name: example.name,
+      intended: example.intended,
+      trace: SavedTrace.of(example.trace),
+    }),
+  }
+}
+
+fn SavedTrace.of(trace: Trace) -> SavedTrace {
+  SavedTrace {
+    length: trace.length,
+    signals: trace.signals.map(signal => (signal.name, signal.picture())),
+  }
+}
+
+// A link holds the whole sketch after its #, which browsers don't send to the host.
+pub fn to_fragment(sketch: Sketch) -> Text { codec.base64_url(json.encode(SavedSketch.of(sketch))) }
+
+pub fn from_fragment(fragment: Str) -> Sketch? {
+  bytes = try codec.from_base64_exact(fragment, codec.base64_url_safe)
+  (try json.try_decode<SavedSketch>(try bytes.utf8())).read()
 }

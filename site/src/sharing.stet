@@ -1,0 +1,39 @@
+// Passing a sketch to someone else in a link.
+import browser
+import icons { Icon }
+import router
+import widgets/toasts
+import ./pad
+import ./rules/saved { from_fragment, to_fragment }
+
+pub view ShareButton() {
+  <button class="ghost small" on.click={copy_link()}><Icon name={icons.link}/>"Copy link"</button>
+}
+
+action copy_link() {
+  skip if running
+
+  if await Clipboard.write("{window.origin}{router.url.cut('#').0}#{to_fragment(pad.sketch)}") {
+    toasts.show("Copied a link that holds this sketch and its examples.", kind: :success)
+  } else {
+    toasts.show("This browser wouldn’t copy the link.", kind: :error)
+  }
+}
+
+// A link's sketch is added beside the others, so opening one never replaces anyone's work.
+task open_link {
+  restart on router.fragment()
+
+  if router.fragment().is_empty() { return }
+  match from_fragment(router.fragment()) {
+    some(shared) => if pad.notebook.sketches.find(shared) is some(index) {
+      pad.open(index)
+    } else {
+      pad.add(shared)
+    }
+    none =>
+      toasts.show("That link doesn’t hold a sketch. It may have been cut short.", kind: :error)
+  }
+
+  router.replace("/")
+}
