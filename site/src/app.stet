@@ -3,6 +3,7 @@ import widgets/tabs
 import widgets/toasts
 import widgets/tooltips
 import ./board { Board }
+import ./compare_view { Compare }
 import ./controls { IconButton }
 import ./examples_view { Examples }
 import ./pad
@@ -28,7 +29,7 @@ view Page() {
       <main key={pad.notebook.open}>
         <About/>
         <section class="panel sheet" aria-label="Trace"><Toolbar/><Board/></section>
-        <aside class="aside"><Why/></aside>
+        <aside class="aside"><Why/><Compare/></aside>
         <Examples/>
       </main>
     </tabs.Panel>

@@ -29,6 +29,8 @@
 .why .key { padding-top: 0.6rem; border-top: 1px solid var(--border); font-size: 0.8rem; }
 .why mark { padding-inline: 0.2rem; border-radius: 3px; background: var(--marker); color: var(--foreground); }
 
+.compare p { margin: 0.6rem 0 0.4rem; }
+
 .examples { grid-column: 1; padding: 0.75rem 1rem; font-size: 0.88rem; outline: none; }
 .examples > header { display: flex; flex-wrap: wrap; align-items: center; gap: 0.5rem; margin-bottom: 0.5rem; }
 .examples > header button { margin-left: auto; }

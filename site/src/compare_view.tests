@@ -1,0 +1,26 @@
+import test_tabs { css, open_tab }
+import ./reading { enter, true_stretches }
+
+with test_tabs
+
+test "a trace that tells two requirements apart is put on the board, until it's undone" {
+  tab = open_tab("/")
+  expect tab.texts(css(".compare p")) == ["A and B disagree here at ticks 0–9."]
+  tab.click("Find a trace that tells A and B apart")
+  tab.click("Find a trace that tells A and B apart")
+  expect (true_stretches(tab, "request"), true_stretches(tab, "grant")) == ("tick 0", "")
+  expect tab.texts(css(".requirement .verdict")) == ["fails at 0", "undecided at 0"]
+  tab.click("Undo")
+  expect true_stretches(tab, "grant") == "ticks 5–6, ticks 16–17"
+}
+
+test "a search that finds nothing says so, and leaves the trace alone" {
+  tab = open_tab("/")
+  tab.click("Explain B")
+  tab.click("Remove requirement B")
+  tab.click("Add a second requirement")
+  enter(tab, "Formula B", "not eventually (request and throughout 5 not grant)")
+  expect tab.texts(css(".compare p")) == ["A and B agree at every tick of this trace."]
+  tab.click("Find a trace that tells A and B apart")
+  expect tab.has_text(css(".toast"), "not a proof") and tab.is_visible("24 ticks")
+}
