@@ -6,6 +6,8 @@ import ./board { Board }
 import ./compare_view { Compare }
 import ./controls { IconButton }
 import ./examples_view { Examples }
+import ./help { Help }
+import ./keys
 import ./pad
 import ./sharing { ShareButton }
 import ./sketch_tabs { About, SketchTabs }
@@ -13,7 +15,7 @@ import ./toolbar { Toolbar }
 import ./why_view { Why }
 
 view Page() {
-  <div class="app">
+  <div class="app" on.keydown={keys.press(event)}>
     <header class="masthead">
       <h1><Icon name={icons.square_activity}/>"Timed Requirement Sketchpad"</h1>
       <IconButton label="Undo" disabled={not pad.history.can_undo()} on.click={pad.step_back()}>
@@ -23,6 +25,7 @@ view Page() {
         <Icon name={icons.redo_2}/>
       </IconButton>
       <ShareButton/>
+      <Help/>
     </header>
     <SketchTabs/>
     <tabs.Panel id="sketches">

@@ -20,6 +20,8 @@ pub view Lane(label: Str, reading: Str, children: view(), ...div) {
     aria-valuemax={drawing.trace.length - 1}
     aria-valuenow={playhead.tick}
     aria-valuetext="{reading} at tick {playhead.tick}"
+    on.keydown.home.prevent={playhead.move_to(0)}
+    on.keydown.end.prevent={playhead.move_to(drawing.trace.length - 1)}
     ...
   >
     children()

@@ -20,6 +20,8 @@ pub view SignalRow(row: Int, signal: Signal) {
       on.pointermove={drawing.move_to(event.id, position(event))}
       on.pointerup={drawing.release(event.id)}
       on.pointercancel={drawing.abandon()}
+      on.keydown.space.prevent={drawing.flip(row, playhead.tick)}
+      on.keydown.enter={drawing.toggle_split(row, playhead.tick)}
     >
       <Highlights spans={@evidence}/>
       for i, stretch in signal.stretches(drawing.trace.length) key i {

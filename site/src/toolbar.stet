@@ -32,6 +32,7 @@ pub view Toolbar() {
         // A slider that's dragged back to where it began reports no change.
         on.pointerup={drawing.finish()}
         on.pointercancel={drawing.finish()}
+        on.keydown={if event.key.starts_with("Arrow") { event.stop_propagation() }}
       />
       <output>{drawing.trace.length.with_noun("tick", "ticks")}</output>
     </label>

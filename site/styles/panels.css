@@ -44,3 +44,10 @@
 .thumbnail:hover, .thumbnail[aria-pressed=true] { border-color: var(--ink); box-shadow: 0 0 0 1px var(--ink); }
 .thumbnail svg { display: block; width: 8rem; fill: var(--ink); }
 .thumbnail .baseline { opacity: 0.3; }
+
+.help { width: min(46rem, 94vw); max-width: none; font-size: 0.9rem; }
+.help > header { display: flex; align-items: center; justify-content: space-between; }
+.help > p { color: var(--muted-foreground); }
+.terms { display: grid; grid-template-columns: minmax(8rem, 2fr) 4fr; align-items: baseline; gap: 0.45rem 1rem; }
+.terms dt { display: flex; flex-wrap: wrap; justify-content: space-between; gap: 0 0.5rem; color: var(--foreground); }
+.terms dd { margin: 0; }

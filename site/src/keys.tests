@@ -1,0 +1,49 @@
+import test_tabs { css, open_tab }
+import ./reading { click_at, point, true_stretches }
+import ./rules/parser { parse }
+
+with test_tabs
+
+test "a trace can be drawn and questioned by the keys alone" {
+  tab = open_tab("/")
+  tab.focus("Draw grant")
+  for name in ["left", "space", "right", "space", "right", "space", "enter"] { tab.press(name) }
+  expect true_stretches(tab, "grant") == "ticks 0–1, tick 2, ticks 5–6, ticks 16–17"
+  tab.press("ctrl+z")
+  expect true_stretches(tab, "grant") == "ticks 0–2, ticks 5–6, ticks 16–17"
+  tab.focus("B: eventually grant")
+  tab.press("end")
+  tab.press("right")
+  expect tab.is_visible("Why this part of B is undecided at tick 23")
+}
+
+test "fields keep their own keys" {
+  tab = open_tab("/")
+  tab.press_in("Trace length", "right")
+  tab.press_in("Formula A", "right")
+  tab.press_in("Formula A", "e")
+  expect tab.is_visible("25 ticks") and tab.is_visible("Why A fails at tick 0")
+  expect tab.attribute("Draw", "aria-pressed") == "true"
+}
+
+test "a drag that's abandoned leaves no mark, and undoes nothing else" {
+  tab = open_tab("/")
+  click_at(tab, "Draw grant", 0.5)
+  point(tab, "Draw grant", 16.5)
+  tab.pointer_down()
+  point(tab, "Draw grant", 12.5)
+  tab.press(each("escape", "ctrl+z"))
+  point(tab, "Draw grant", 10.5)
+  tab.pointer_up()
+  expect true_stretches(tab, "grant") == "tick 0, ticks 5–6, ticks 16–17"
+}
+
+test "each condition's symbols in the help are read as its words" {
+  tab = open_tab("/")
+  tab.press("?")
+  spellings = tab.texts(css(".terms code"))
+  expect spellings.size == 22
+  for pair in spellings.chunks(2) { expect parse(pair[0]) == parse(pair[1]) }
+  tab.click("Close")
+  expect tab.count(css(".terms code")) == 0
+}
