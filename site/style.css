@@ -3,6 +3,7 @@
 @import "./styles/board.css";
 @import "./styles/panels.css";
 @import "./styles/picker.css";
+@import "./styles/phone.css";
 
 @palette { color: #3b4fc4; gray: warm }
 
@@ -14,7 +15,7 @@
   --grid: light-dark(#0000000f, #ffffff12);
   --ink: light-dark(#3b4fc4, #9fadff);
   --ink-wash: light-dark(#ccd4fb, #39437f);
-  --marker: light-dark(#ffe66b, #6d5a10);
+  --marker: light-dark(#fff1a8, #4a4018);
   --marker-edge: light-dark(#c99700, #f1c93b);
 }
 

@@ -17,7 +17,7 @@ import ./why_view { Why }
 view Page() {
   <div class="app" on.keydown={keys.press(event)}>
     <header class="masthead">
-      <h1><Icon name={icons.square_activity}/>"Timed Requirement Sketchpad"</h1>
+      <h1><img src="icon.svg" alt="" width="24" height="24"/>"Timed Requirement Sketchpad"</h1>
       <IconButton label="Undo" disabled={not pad.history.can_undo()} on.click={pad.step_back()}>
         <Icon name={icons.undo_2}/>
       </IconButton>

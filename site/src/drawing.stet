@@ -5,9 +5,9 @@ import ./rules/gesture { Gesture, nearest_edge }
 import ./rules/trace { Length, Trace }
 
 pub table Tool | label: Str | hint: Str {
-  draw         | "Draw"     | "Drag to draw, slide or resize a stretch. Click to flip a tick."
+  draw         | "Draw"     | "Drag to draw, slide or resize. Click to flip."
   erase        | "Erase"    | "Drag to make a stretch false."
-  split        | "Split"    | "Click between two ticks to split a stretch, or to join it again."
+  split        | "Split"    | "Click between two ticks to split or rejoin."
 }
 
 data Drag { pointer: Int, gesture: Gesture }
@@ -19,7 +19,15 @@ var tried_length: Length? = none
 pub live trace = with_drags(pad.sketch.trace, @drag, @tried_length)
 pub live is_dragging = @drag is not none
 
-// A drag has no effect if its signal has changed since the press, as it may by a key.
+live underlay = (pad.notebook.open, pad.sketch.trace)
+
+// A key, another finger or another tab may change the trace in the middle of a drag.
+task abandon_if_overtaken {
+  restart on @underlay
+
+  abandon()
+}
+
 fn with_drags(take shown: Trace, held: Drag?, length: Length?) -> Trace {
   if held is some(it) and shown.signals.find(it.gesture.original) is some(row) {
     shown.signals[row] = it.gesture.outcome()

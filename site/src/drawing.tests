@@ -69,3 +69,14 @@ test "a second finger doesn't move or end the first one's drag" {
   expect true_stretches(tab, "grant") == "ticks 5–6, ticks 12–13"
   expect true_stretches(tab, "request") == "tick 2, tick 9, tick 21"
 }
+
+test "a drag isn't carried over to another sketch" {
+  tab = open_tab("/")
+  tab.click("New sketch")
+  tab.click("A fresh “Deadline”")
+  point(tab, "Draw grant", 16.5)
+  tab.pointer_down()
+  point(tab, "Draw grant", 12.5)
+  tab.press_in(css("[role=tab][aria-selected=true]"), "home")
+  expect true_stretches(tab, "grant") == "ticks 5–6, ticks 16–17"
+}

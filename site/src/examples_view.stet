@@ -25,13 +25,17 @@ live outcomes = pad.sketch.examples.map(example => pad.sketch.requirements.map(f
 
 live letters = List.filled_by(pad.sketch.requirements.size, index => letter(index))
 
-fn columns_for(names: List<Text>) -> List<data_table.Column> {
-  var headings: List<Text> = ["Name", "Trace", "Intended"]
-  headings.extend(names)
-  var columns =
-    headings.map(heading => data_table.column(heading, heading, sortable: false, has_data: false))
+fn columns_for(names: [Text]) -> List<data_table.Column> {
+  var columns: List<data_table.Column> = [
+    headed("Name", 160), headed("Trace", 170), headed("Intended", 155),
+  ]
+  for name in names { columns.push(headed(name, 130)) }
   columns.push(data_table.actions_column("Delete"))
   columns
+}
+
+fn headed(heading: Str, width: data_table.Width) -> data_table.Column {
+  data_table.column(heading, heading, sortable: false, width: width, has_data: false)
 }
 
 pub fn put_on_board(trace: Trace) {

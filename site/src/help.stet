@@ -29,7 +29,9 @@ var is_open = false
 pub fn open() { @is_open = true }
 
 pub view Help() {
-  <button class="ghost small" on.click={open()}><Icon name={icons.book_open}/>"Help"</button>
+  <button class="ghost small" aria-label="Help" on.click={open()}>
+    <Icon name={icons.book_open}/><span class="wide-only">"Help"</span>
+  </button>
   if @is_open {
     <dialog.Dialog class="help" aria-label="How it works" on.close={@is_open = false}>
       <header>

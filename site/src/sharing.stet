@@ -7,7 +7,9 @@ import ./pad
 import ./rules/saved { from_fragment, to_fragment }
 
 pub view ShareButton() {
-  <button class="ghost small" on.click={copy_link()}><Icon name={icons.link}/>"Copy link"</button>
+  <button class="ghost small" aria-label="Copy link" on.click={copy_link()}>
+    <Icon name={icons.link}/><span class="wide-only">"Copy link"</span>
+  </button>
 }
 
 action copy_link() {

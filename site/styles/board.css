@@ -5,8 +5,8 @@
   --label-width: clamp(12rem, 23cqw, 18rem);
   --beyond-width: 3.2rem;
   --tick: calc(100% / var(--ticks));
-  min-width: calc(var(--label-width) + var(--ticks) * 12px + var(--beyond-width));
-  padding-bottom: 0.6rem;
+  min-width: calc(var(--label-width) + var(--ticks) * 9px + var(--beyond-width));
+  padding-block: 0.6rem;
 }
 
 .track { display: grid; grid-template-columns: var(--label-width) minmax(0, 1fr) var(--beyond-width); }
@@ -70,9 +70,14 @@
 .ruler .beyond { font-weight: 400; }
 .ruler.crowded .minor:not(.current) { color: transparent; }
 
+@container (max-width: 50rem) {
+  .ruler .minor:not(.current) { color: transparent; }
+}
+
 .ruler .current {
   z-index: 1;
   border-radius: 6px 6px 0 0;
+  box-shadow: 0 0 0 2px var(--foreground);
   background: var(--foreground);
   color: var(--paper);
   font-weight: 700;
@@ -156,7 +161,7 @@
 .leaf .failed { border-bottom: 1.5px solid var(--ink); background: none; }
 
 /* Drawing. The pointer's shape says what a press will do. */
-.tools { display: flex; flex-wrap: wrap; align-items: center; gap: 0.4rem 0.8rem; margin-bottom: 0.5rem; padding: 0.55rem 0.75rem; border-bottom: 1px solid var(--border); }
+.tools { display: flex; flex-wrap: wrap; align-items: center; gap: 0.4rem 0.8rem; padding: 0.55rem 0.75rem; border-bottom: 1px solid var(--border); }
 .tools .hint { flex: 1 1 14rem; margin: 0; color: var(--muted-foreground); font-size: 0.82rem; }
 .length { display: flex; align-items: center; gap: 0.5rem; font-size: 0.82rem; }
 .length input { width: 8rem; }
