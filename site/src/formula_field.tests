@@ -9,7 +9,7 @@ test "a typed formula is shown as it was read, with a track for each part" {
   tab = open_tab("/")
   enter(tab, "Formula B", "!request U grant")
   expect (tab.value("Formula A"), tab.value("Formula B")) == (first, "not request until grant")
-  expect tab.is_visible("request is false until, as has to happen, grant is true.")
+  expect tab.is_visible("request is false until grant is true, which has to happen.")
   expect tab.count(css("[data-part^=B]")) == 4
   expect track(tab, "B0")
     == "fails at ticks 0–2, holds at ticks 3–6, fails at ticks 7–9, "

@@ -50,3 +50,18 @@ test "all but one sketch can be deleted, and Undo brings one back" {
   tab.click("Undo")
   expect tab.texts(role(:tab)) == ["Until", "Settling down"]
 }
+
+test "the drag that each sample suggests makes its requirements agree" {
+  tab = open_tab("/")
+  cases = [
+    ("Deadline", "grant", 16.5, 14.5, "undecided"),
+    ("Does now count?", "grant", 8.5, 9.5, "undecided"),
+    ("Until", "request", 4.5, 5.5, "holds"),
+    ("Settling down", "grant", 4.0, 6.0, "holds"),
+  ]
+  for (title, signal, from, to, verdict) in cases {
+    tab.click(role(:tab, title))
+    reading.drag(tab, "Draw {signal}", from, to)
+    expect tab.texts(css(".requirement .verdict")) == ["{verdict} at 0", "{verdict} at 0"]
+  }
+}

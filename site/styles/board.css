@@ -9,7 +9,11 @@
   padding-block: 0.6rem;
 }
 
-.track { display: grid; grid-template-columns: var(--label-width) minmax(0, 1fr) var(--beyond-width); }
+/* The future gets whatever room a short trace leaves. */
+.track {
+  display: grid;
+  grid-template-columns: var(--label-width) minmax(0, calc(var(--ticks) * 4rem)) minmax(var(--beyond-width), 1fr);
+}
 
 .track-label {
   position: sticky;

@@ -21,10 +21,10 @@ html, body { background: var(--desk); }
 .panel { border: 1px solid var(--border); border-radius: 0.75rem; background: var(--paper); box-shadow: 0 1px 3px #0000000a; }
 .panel h2 { margin: 0; font-size: 1rem; }
 .sheet { grid-column: 1; overflow: clip; }
-.aside { grid-row: span 2; position: sticky; top: 0.75rem; }
+.aside { grid-row: span 2; position: sticky; top: 0.75rem; max-height: calc(100dvh - 1.5rem); overflow-y: auto; }
 
 @media (max-width: 1050px) {
   .app { padding-inline: 0.6rem; }
   .app main { grid-template: none / minmax(0, 1fr); }
-  .aside { grid-row: auto; position: static; }
+  .aside { grid-row: auto; position: static; max-height: none; }
 }

@@ -31,9 +31,11 @@
 
 .compare p { margin: 0.6rem 0 0.4rem; }
 
-.examples { --background: var(--paper); grid-column: 1; padding: 0.75rem 1rem; font-size: 0.88rem; outline: none; }
+.examples { grid-column: 1; padding: 0.75rem 1rem; font-size: 0.88rem; outline: none; }
 .examples > header { display: flex; flex-wrap: wrap; align-items: center; gap: 0.5rem; margin-bottom: 0.5rem; }
 .examples > header button { margin-left: auto; }
+.examples tr { --row-background: var(--paper); }
+.examples th { background: var(--paper); }
 .examples > p { margin: 0; }
 .examples input { width: 100%; font-weight: 600; }
 .examples select { width: 8rem; }

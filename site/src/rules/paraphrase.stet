@@ -50,6 +50,6 @@ fn join(operator: Infix, left: Str, right: Str) -> Text {
     :either => "{left} or {right}"
     :implies => "if {left}, then {right}"
     :iff => "{left} exactly if {right}"
-    :until => "{left} until, as has to happen, {right}"
+    :until => "{left} until {right}, which has to happen"
   }
 }

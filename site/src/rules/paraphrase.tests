@@ -8,7 +8,7 @@ expect said("always (a implies within 5 b)")
 expect said("always a implies b")
   == "If (at this tick and every later one, a is true), then b is true."
 
-expect said("not a until b") == "a is false until, as has to happen, b is true."
+expect said("not a until b") == "a is false until b is true, which has to happen."
 expect said("a and (b or next c)") == "a is true and (b is true or one tick later, c is true)."
 expect said("throughout 1..1 a") == "Exactly 1 tick later, a is true."
 expect said("throughout 1..3 a") == "At every point 1 to 3 ticks later, a is true."
