@@ -1,4 +1,5 @@
 import icons { Icon }
+import site
 import widgets/tabs
 import widgets/toasts
 import widgets/tooltips
@@ -13,6 +14,9 @@ import ./sharing { ShareButton }
 import ./sketch_tabs { About, SketchTabs }
 import ./toolbar { Toolbar }
 import ./why_view { Why }
+
+// The released page works from any folder of a site.
+const config = site.Config { base: "./" }
 
 view Page() {
   <div class="app" on.keydown={keys.press(event)}>

@@ -7,6 +7,8 @@ import ./verdict { Verdict, both, either, opposite, verdict_at, verdict_of }
 // Returns the formula's verdict at each tick of the trace.
 pub fn judge(formula: Formula, trace: Trace) -> List<Verdict> {
   claim is_track_of(result, formula, trace)
+  claim never panics except ["deep recursion"]
+  claim terminates
 
   match formula {
     :signal(name) => List.filled_by(trace.length, tick => verdict_of(trace.value(name, tick)))

@@ -14,9 +14,9 @@ pub fn parts_of(formula: Formula, trace: Trace) -> List<Part> {
   parts
 }
 
-fn add_parts(edit parts: List<Part>, path: List<Int>, formula: Formula, trace: Trace) {
+fn add_parts(edit parts: List<Part>, path: [Int], formula: Formula, trace: Trace) {
   row = parts.size
-  parts.push(Part { path: copy path, formula, track: judge(formula, trace), operand_rows: [] })
+  parts.push(Part { path, formula, track: judge(formula, trace), operand_rows: [] })
   for side, operand in formula.operands() {
     parts[row].operand_rows.push(parts.size)
     add_parts(edit parts, path + [side], operand, trace)
