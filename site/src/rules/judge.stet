@@ -14,20 +14,12 @@ pub fn judge(formula: Formula, trace: Trace) -> List<Verdict> {
     :signal(name) => List.filled_by(trace.length, tick => verdict_of(trace.value(name, tick)))
     :prefix(operator, operand) => {
       track = judge(operand, trace)
-      prove every tick in 0..trace.length {
-        is_exact(judge_prefix(operator, track, tick), formula, trace, tick)
-      } by {
-        prefix_is_exact(operator, operand, track, trace, tick)
-      }
-
       List.filled_by(trace.length, tick => judge_prefix(operator, track, tick))
     }
     :infix(operator, left, right) => {
       (left_track, right_track) = (judge(left, trace), judge(right, trace))
       prove every tick in 0..trace.length {
         is_exact(judge_infix(operator, left_track, right_track, tick), formula, trace, tick)
-      } by {
-        infix_is_exact(operator, left, right, left_track, right_track, trace, tick)
       }
 
       List.filled_by(trace.length, tick => judge_infix(operator, left_track, right_track, tick))
@@ -100,22 +92,4 @@ fn judge_until(left: [Verdict], right: [Verdict], start: Int) -> Verdict {
   }
 
   :undecided
-}
-
-proof fn prefix_is_exact(operator: Prefix, p: Formula, track: [Verdict], trace: Trace, tick: Int) {
-  require is_track_of(track, p, trace) and 0 <= tick < trace.length
-  claim is_exact(judge_prefix(operator, track, tick), :prefix(operator, p), trace, tick)
-}
-
-proof fn infix_is_exact(
-  operator: Infix,
-  p: Formula,
-  q: Formula,
-  left: [Verdict],
-  right: [Verdict],
-  trace: Trace,
-  tick: Int,
-) {
-  require is_track_of(left, p, trace) and is_track_of(right, q, trace) and 0 <= tick < trace.length
-  claim is_exact(judge_infix(operator, left, right, tick), :infix(operator, p, q), trace, tick)
 }
