@@ -39,3 +39,10 @@ test "a stretch and a verdict are drawn under their tick's number" {
     expect (bar.x - number.x).abs() < 1.0 and (bar.width - number.width).abs() < 1.0
   }
 }
+
+test "the playhead is drawn at the tick that's being explained" {
+  tab = open_tab("/")
+  click_at(tab, "Playhead", 9.9)
+  expect tab.is_visible("Why A fails at tick 9") and tab.texts(css(".ruler .current")) == ["9"]
+  expect (tab.attribute(css(".board"), "style") else "").contains("--playhead: 9;")
+}

@@ -24,3 +24,11 @@ test "a search that finds nothing says so, and leaves the trace alone" {
   tab.click("Find a trace that tells A and B apart")
   expect tab.has_text(css(".toast"), "not a proof") and tab.is_visible("24 ticks")
 }
+
+test "the requirement that's being explained is compared with each of the others" {
+  tab = open_tab("/")
+  tab.click("Try a variation of B")
+  tab.click("Explain C")
+  expect tab.texts(css(".compare p"))
+    == ["A and C disagree here at ticks 0–9.", "B and C agree at every tick of this trace."]
+}

@@ -52,3 +52,13 @@ test "examples can all be deleted, and Undo brings one back" {
   tab.click("Undo")
   expect tab.value("Name of example 1") == "One tick late"
 }
+
+test "an example is about the whole requirement at tick 0, wherever the playhead is" {
+  tab = open_tab("/")
+  tab.focus("A: within 5 grant")
+  tab.press("end")
+  tab.click("Keep this trace")
+  expect tab.texts(css(".score"))[0] == "A: 3 of 3 as intended"
+  tab.click("Open One tick late")
+  expect tab.is_visible("Why A fails at tick 0")
+}
