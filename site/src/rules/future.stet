@@ -3,7 +3,7 @@
 // holds or fails is right on every run that begins with the trace.
 import ./formula { Formula }
 import ./judge { judge }
-import ./meaning { is_confirmed, is_refuted }
+import ./meaning { is_confirmed, is_drawn, is_refuted }
 import ./trace { Trace }
 
 // `run` gives each signal's value at each tick, forever.
@@ -28,7 +28,7 @@ spec fn is_true(formula: Formula, run: fn(Text, Int) -> Bool, tick: Int) -> Bool
 
 spec fn begins_with(run: fn(Text, Int) -> Bool, trace: Trace) -> Bool {
   every name: Text {
-    every tick in 0..trace.length { trace.value(name, tick) != some(not run(name, tick)) }
+    every tick in 0..trace.length { not is_drawn(trace, name, tick, not run(name, tick)) }
   }
 }
 

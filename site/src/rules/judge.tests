@@ -1,5 +1,7 @@
 import ./formula { Interval, max_delay }
 import ./helpers { marks, trace_of }
+import ./signal { Signal, max_ticks }
+import ./trace { max_signals }
 
 const a = Formula.signal("a")
 const b = Formula.signal("b")
@@ -36,4 +38,21 @@ test "both ends of an interval count" {
 
 test "an interval may lie wholly past the end" {
   expect prefixed(:within(Interval { first: max_delay, last: max_delay }), "#") == "?"
+}
+
+test "each signal of a full trace is judged by its own row" {
+  var trace = Trace { length: max_ticks, signals: [] }
+  for row in 0..max_signals {
+    trace.signals.push(Signal { name: "s{row}" })
+    trace.signals[row].flip(row * 9)
+  }
+
+  for row in 0..max_signals {
+    expect marks(judge(:signal("s{row}"), trace))
+      == "✕".repeat(row * 9) + "✓" + "✕".repeat(63 - row * 9)
+  }
+}
+
+test "a signal that the trace doesn't have is undecided" {
+  expect marks(judge(:signal("c"), trace_of("#.", ".#"))) == "??"
 }

@@ -13,12 +13,23 @@ pub spec fn is_track_of(track: [Verdict], formula: Formula, trace: Trace) -> Boo
     and every tick in 0..track.size { is_exact(track[tick], formula, trace, tick) }
 }
 
+// Whether the signal with this name is drawn with this value at `tick`. Of two signals with one
+// name, the upper would count. It doesn't call Trace.value, so that a slip there can't hide here.
+pub spec fn is_drawn(trace: Trace, name: Str, tick: Int, value: Bool) -> Bool {
+  0 <= tick < trace.length
+    and any row, signal in trace.signals {
+      signal.name == name
+        and signal.values[tick] == value
+        and every above in 0..row { trace.signals[above].name != name }
+    }
+}
+
 // Whether what the trace has seen is enough to show that the formula is true at `tick`.
 pub spec fn is_confirmed(formula: Formula, trace: Trace, tick: Int) -> Bool {
   claim if result { tick < trace.length }
 
   match formula {
-    :signal(name) => 0 <= tick < trace.length and trace.value(name, tick) == some(true)
+    :signal(name) => is_drawn(trace, name, tick, true)
     :prefix(:negation, p) => is_refuted(p, trace, tick)
     :prefix(:next, p) => is_confirmed(p, trace, tick + 1)
     :prefix(:always, _) => false
@@ -43,7 +54,7 @@ pub spec fn is_refuted(formula: Formula, trace: Trace, tick: Int) -> Bool {
   claim if result { tick < trace.length }
 
   match formula {
-    :signal(name) => 0 <= tick < trace.length and trace.value(name, tick) == some(false)
+    :signal(name) => is_drawn(trace, name, tick, false)
     :prefix(:negation, p) => is_confirmed(p, trace, tick)
     :prefix(:next, p) => is_refuted(p, trace, tick + 1)
     :prefix(:always, p) => any t in tick..trace.length { is_refuted(p, trace, t) }

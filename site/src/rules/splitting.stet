@@ -27,7 +27,7 @@ proof fn only_values_matter(formula: Formula, a: Trace, b: Trace, tick: Int) {
   claim agree(formula, a, b, tick)
 
   match formula {
-    :signal(name) => { prove a.find(name) == b.find(name) }
+    :signal(_) => {}
     :prefix(_, p) => {
       prove every t in tick..a.length { agree(p, a, b, t) } by { only_values_matter(p, a, b, t) }
     }
