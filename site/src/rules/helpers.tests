@@ -25,16 +25,12 @@ pub fn random_formula(edit rng: random.Rng, depth: Int) -> Formula {
   }
 
   first = rng.below(3)
-  interval = Interval { first, last: first + rng.below(4) }
-  operators: List<Prefix> = [
-    :negation,
-    :next,
-    :always,
-    :eventually,
-    :within(interval),
-    :throughout(interval),
-  ]
+  operators = prefixes(Interval { first, last: first + rng.below(4) })
   :prefix(operators[rng.below(operators.size)], operand)
+}
+
+pub fn prefixes(interval: Interval) -> List<Prefix> {
+  [:negation, :next, :always, :eventually, :within(interval), :throughout(interval)]
 }
 
 pub fn random_trace(edit rng: random.Rng) -> Trace {

@@ -12,3 +12,8 @@ expect said("not a until b") == "a is false until b is true, which has to happen
 expect said("a and (b or next c)") == "a is true and (b is true or one tick later, c is true)."
 expect said("throughout 1..1 a") == "Exactly 1 tick later, a is true."
 expect said("throughout 1..3 a") == "At every point 1 to 3 ticks later, a is true."
+expect said("within 2..2 a") == "Exactly 2 ticks later, a is true."
+expect said("eventually a") == "At this tick or some later one, a is true."
+expect said("a iff not b") == "a is true exactly if b is false."
+expect said("not (a or b)") == "It’s not so that a is true or b is true."
+expect said("(a or b) and c") == "(a is true or b is true) and c is true."
