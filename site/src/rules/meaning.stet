@@ -16,12 +16,11 @@ pub spec fn is_track_of(track: [Verdict], formula: Formula, trace: Trace) -> Boo
 // Whether the signal with this name is drawn with this value at `tick`. Of two signals with one
 // name, the upper would count. It doesn't call Trace.value, so that a slip there can't hide here.
 pub spec fn is_drawn(trace: Trace, name: Str, tick: Int, value: Bool) -> Bool {
-  0 <= tick < trace.length
-    and any row, signal in trace.signals {
-      signal.name == name
-        and signal.values[tick] == value
-        and every above in 0..row { trace.signals[above].name != name }
-    }
+  0 <= tick < trace.length and any row, signal in trace.signals {
+    signal.name == name
+      and signal.values[tick] == value
+      and every above in 0..row { trace.signals[above].name != name }
+  }
 }
 
 // Whether what the trace has seen is enough to show that the formula is true at `tick`.

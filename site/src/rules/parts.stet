@@ -1,20 +1,47 @@
 // Lays a formula out as rows, one for each of its parts, with each above its operands.
 import ./formula { Formula }
 import ./judge { judge }
-import ./signal { Span, cut_into_spans }
+import ./meaning { is_track_of }
+import ./signal { Span, covers, cut_into_spans, tiles }
 import ./trace { Trace }
 import ./verdict { Verdict }
 
 // `path` says which operand to take at each step down from the whole formula.
 pub data Part { path: List<Int>, formula: Formula, track: List<Verdict>, operand_rows: List<Int> }
 
+// Whether the part in `row` has its exact track, and leads to rows below it that hold its operands.
+pub spec fn is_laid_out(parts: [Part], row: Int, trace: Trace) -> Bool {
+  part = parts.get(row) else return false
+  rows = part.operand_rows
+  is_track_of(part.track, part.formula, trace)
+    and (every below in rows { row < below < parts.size })
+    and match part.formula {
+      :signal(_) => rows.size == 0
+      :prefix(_, p) => rows.size == 1 and parts[rows[0]].formula == p
+      :infix(_, p, q) =>
+        rows.size == 2 and parts[rows[0]].formula == p and parts[rows[1]].formula == q
+    }
+}
+
+pub spec fn are_laid_out(parts: [Part], trace: Trace) -> Bool {
+  every row in 0..parts.size { is_laid_out(parts, row, trace) }
+}
+
 pub fn parts_of(formula: Formula, trace: Trace) -> List<Part> {
+  claim result.size > 0 and result[0].formula == formula
+  claim are_laid_out(result, trace)
+
   var parts = List<Part>()
   add_parts(edit parts, [], formula, trace)
   parts
 }
 
 fn add_parts(edit parts: List<Part>, path: [Int], formula: Formula, trace: Trace) {
+  spec start = (old parts).size
+  claim parts.size > start and parts[start].formula == formula
+  claim every above in 0..start { identical(parts[above], (old parts)[above]) }
+  claim every added in start..parts.size { is_laid_out(parts, added, trace) }
+
   row = parts.size
   parts.push(Part { path, formula, track: judge(formula, trace), operand_rows: [] })
   for side, operand in formula.operands() {
@@ -25,11 +52,22 @@ fn add_parts(edit parts: List<Part>, path: [Int], formula: Formula, trace: Trace
 
 // Cuts a track wherever its verdict changes.
 pub fn runs_of(track: [Verdict]) -> List<Span> {
+  claim tiles(result, track.size)
+  claim every run in result {
+    every tick in run.from..run.to { track[tick] == track[run.from] }
+  }
+
+  claim every run in result { run.to == track.size or track[run.to] != track[run.from] }
+
   cut_into_spans(track.size, tick => track[tick] != track[tick - 1])
 }
 
 // Gathers the marked ticks into spans.
 pub fn marked_spans(marks: [Bool]) -> List<Span> {
+  claim every tick: Int {
+    covers(result, tick) == (0 <= tick < marks.size and marks[tick])
+  }
+
   cut_into_spans(marks.size, tick => marks[tick] != marks[tick - 1])
     .filter(span => marks[span.from])
 }

@@ -20,10 +20,33 @@ pub fn Span.text(self) -> Text {
   if @ticks() == 1 { "tick {@from}" } else { "ticks {@from}–{@to - 1}" }
 }
 
+pub spec fn covers(spans: [Span], tick: Int) -> Bool {
+  any span in spans { span.from <= tick < span.to }
+}
+
+// Whether the spans follow one another from tick 0 up to `length`, with no gap and no overlap.
+pub spec fn tiles(spans: [Span], length: Int) -> Bool {
+  (spans.last()?.to else 0) == length and every i, span in spans {
+    span.from == (if i == 0 { 0 } else { spans[i - 1].to }) and 0 <= span.from < span.to <= length
+  }
+}
+
 // Cuts the first `length` ticks into spans, with a new one at each tick that `begins_span`.
-pub fn cut_into_spans(length: Int, begins_span: fn(Int) -> Bool) -> List<Span> {
+pub fn cut_into_spans(length: Size, begins_span: fn(Int) -> Bool) -> List<Span> {
+  claim tiles(result, length)
+  claim every tick in 0..length { covers(result, tick) }
+  claim every span in result {
+    every tick in span.from + 1..span.to { not begins_span(tick) }
+  }
+
+  claim every span in result { span.to == length or begins_span(span.to) }
+
   var spans = List<Span>(), from = 0
-  for to in 1..=length {
+  for to in 1..length + 1 {
+    invariant 0 <= from < to and tiles(spans, from) and (to <= length or from == length)
+    invariant every tick in 0..from { covers(spans, tick) }
+    invariant every tick in from + 1..to { not begins_span(tick) }
+
     if to == length or begins_span(to) {
       spans.push(Span { from, to })
       from = to
@@ -49,6 +72,11 @@ pub fn Signal.has_boundary(self, edge: Int) -> Bool {
 }
 
 pub fn Signal.stretches(self, length: Edge) -> List<Stretch> {
+  claim tiles(result.map(stretch => stretch.span), length)
+  claim every stretch in result {
+    every tick in stretch.span.from..stretch.span.to { @values[tick] == stretch.value }
+  }
+
   spans = cut_into_spans(length, tick => @has_boundary(tick))
   spans.map(span => Stretch { span, value: @values[span.from] })
 }
