@@ -85,10 +85,16 @@ fn witness_or_all(decisive: Verdict, track: [Verdict], span: Span) -> Span {
 
 fn until_grounds(verdict: Verdict, left: [Verdict], right: [Verdict], from: Int) -> List<Span> {
   (goal, stop) = (next_tick_with(:holds, right, from), next_tick_with(:failed, left, from))
+
+  // The left side needn't hold at the goal. With no goal in sight, it's needed past the end.
+  last_needed = if goal < right.size { goal - 1 } else { goal }
   match verdict {
     :holds => [Span { from, to: goal }, Span.at(goal)]
     :failed => [Span.at(stop), Span { from, to: stop + 1 }]
-    :undecided => List.filled(2, Span { from, to: min(goal, stop) + 1 })
+    :undecided => [
+      Span { from, to: min(last_needed, stop) + 1 },
+      Span { from, to: min(goal, stop) + 1 },
+    ]
   }
 }
 

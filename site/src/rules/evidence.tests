@@ -26,6 +26,11 @@ test "until is explained up to its goal, or up to where it broke" {
   expect shown("a until b", "##..", "...#") == ["tick 2", "ticks 0–2"]
 }
 
+test "an undecided until doesn't rest on its left side at the goal, where that needn't hold" {
+  // Tick 2 stands for the time past the end.
+  expect shown("(a or next next a) until b", "..", ".#") == ["tick 0, tick 2", "ticks 0–1"]
+}
+
 test "redrawing anything but the evidence leaves the verdict as it was" (seed: u64) {
   var rng = random.new(seed)
   (formula, trace) = (random_formula(edit rng, 4), random_trace(edit rng))
