@@ -1,43 +1,137 @@
 // Finds the ticks that explain a verdict. They're enough to settle it: whatever is redrawn outside
 // them, the verdict stays the same.
 import ./formula { Formula, Infix, Interval, Prefix }
-import ./parts { Part, marked_spans }
-import ./signal { Span }
+import ./judge { judge_infix }
+import ./parts { Part, are_judged, marked_spans }
+import ./relevance {
+  is_ground, is_needed_by, is_traced, prefix_rests_on, rests_on, rests_on_left, rests_on_right,
+}
+import ./signal { Span, covers }
 import ./verdict { Verdict }
 
 const no_ticks = Span { from: 0, to: 0 }
 
 // Each row has a mark for each tick, and one more that stands for all the ticks past the end.
-pub type Evidence { marks: List<List<Bool>> }
+pub type Evidence { pub readonly marks: List<List<Bool>> }
+  claim every row in @marks { row.size == @marks[0].size }
 
+pub spec fn Evidence.has(self, row: Int, tick: Int) -> Bool {
+  0 <= row < @marks.size and 0 <= tick < @marks[row].size and @marks[row][tick]
+}
+
+// Marks the verdict that's asked about, all that a marked verdict rests on, and nothing else.
 pub fn Evidence.new(parts: [Part], row: Int, tick: Int) -> Evidence {
+  claim is_grid(result.marks, parts.size, parts[row].track.size)
+  claim if are_judged(parts) { is_traced(result.marks, parts, row, tick, parts.size) }
+
   end = parts[row].track.size
   var marks = List.filled(parts.size, List.filled(end + 1, false))
   marks[row][tick] = true
 
   // A part comes before its operands, so one pass takes the marks all the way down.
-  for above, part in parts {
-    for marked in 0..=end {
-      if not marks[above][marked] { continue }
-      for side, span in grounds(parts, above, marked) {
-        for at in span.from..span.to {
-          marks[part.operand_rows[side]][min(at, end)] = true
-          if at >= end { break }
-        }
-      }
-    }
+  for above in 0..parts.size {
+    invariant is_grid(marks, parts.size, end)
+    invariant if are_judged(parts) { is_traced(marks, parts, row, tick, above) }
+
+    pass_down(edit marks, parts, above)
   }
 
   Evidence { marks }
 }
 
-pub fn Evidence.on_row(self, row: Int) -> List<Span> { marked_spans(@marks[row]) }
+spec fn is_grid(marks: [List<Bool>], rows: Int, end: Int) -> Bool {
+  marks.size == rows and every row in marks { row.size == end + 1 }
+}
+
+// Marks all that the marked verdicts in `row` rest on.
+fn pass_down(edit marks: List<List<Bool>>, parts: [Part], row: Int) {
+  claim has_shape_of(marks, old marks)
+  claim if are_judged(parts) and is_grid(old marks, parts.size, parts[row].track.size) {
+    every below, before in old marks {
+      if below <= row {
+        marks[below] == before
+      } else {
+        every at, mark in marks[below] {
+          mark == (before[at] or is_needed_by(parts, row, (old marks)[row], below, at))
+        }
+      }
+    }
+  }
+
+  asked = copy marks[row]
+  rows = parts[row].operand_rows
+  for side, operand in rows {
+    invariant has_shape_of(marks, old marks)
+    invariant if are_judged(parts) and is_grid(old marks, parts.size, parts[row].track.size) {
+      every below, before in old marks {
+        if below <= row {
+          marks[below] == before
+        } else {
+          every at, mark in marks[below] {
+            mark
+              == (before[at] or any done in 0..side {
+                rows[done] == below and is_ground(parts, row, asked, done, at)
+              })
+          }
+        }
+      }
+    }
+
+    mark_grounds(edit marks[operand], parts, row, asked, side)
+  }
+}
+
+spec fn has_shape_of(marks: [List<Bool>], other: [List<Bool>]) -> Bool {
+  marks.size == other.size and every row, it in marks { it.size == other[row].size }
+}
+
+// Marks the ticks of the operand on `side` that the `asked` ticks of `row` rest on.
+fn mark_grounds(edit marks: List<Bool>, parts: [Part], row: Int, asked: [Bool], side: Int) {
+  claim marks.size == (old marks).size
+  claim if are_judged(parts) and parts.get(row)?.track.size == some(marks.size - 1) {
+    every at, mark in marks {
+      mark == ((old marks)[at] or is_ground(parts, row, asked, side, at))
+    }
+  }
+
+  for tick, is_asked in asked {
+    if is_asked { mark_span(edit marks, grounds(parts, row, tick)[side]) }
+  }
+}
+
+fn mark_span(edit marks: List<Bool>, span: Span) {
+  claim marks.size == (old marks).size
+  claim every at, mark in marks {
+    mark == ((old marks)[at] or reaches(span, at, marks.size - 1))
+  }
+
+  if span.from >= span.to { return }
+  for at in min(span.from, marks.size - 1)..min(span.to, marks.size) { marks[at] = true }
+}
+
+pub fn Evidence.on_row(self, row: Int) -> List<Span> {
+  claim every tick: Int { covers(result, tick) == @has(row, tick) }
+
+  marked_spans(@marks[row])
+}
 
 pub fn Evidence.on_signal(self, parts: [Part], name: Str) -> List<Span> {
+  claim every tick: Int {
+    covers(result, tick)
+      == any row, part in parts { part.formula == Formula.signal(name) and @has(row, tick) }
+  }
+
   var marks = List.filled(@marks[0].size, false)
   for row, part in parts {
+    invariant marks.size == @marks[0].size
+    invariant every tick, mark in marks {
+      mark == any above in 0..row {
+        parts[above].formula == Formula.signal(name) and @has(above, tick)
+      }
+    }
+
     if part.formula != Formula.signal(name) { continue }
-    for tick, is_marked in @marks[row] { marks[tick] = marks[tick] or is_marked }
+    for tick, mark in @marks[row] { marks[tick] = marks[tick] or mark }
   }
 
   marked_spans(marks)
@@ -45,6 +139,14 @@ pub fn Evidence.on_signal(self, parts: [Part], name: Str) -> List<Span> {
 
 // For each operand of a part, returns the ticks that the part's verdict at `tick` rests on.
 pub fn grounds(parts: [Part], row: Int, tick: Int) -> List<Span> {
+  claim if are_judged(parts) {
+    result.size == parts[row].operand_rows.size and every side, span in result {
+      every at in 0..=parts[row].track.size {
+        reaches(span, at, parts[row].track.size) == rests_on(parts, row, tick, side, at)
+      }
+    }
+  }
+
   part = parts[row]
   if tick >= part.track.size { return part.operand_rows.map(_ => Span.at(tick)) }
   match part.formula {
@@ -62,11 +164,21 @@ pub fn grounds(parts: [Part], row: Int, tick: Int) -> List<Span> {
   }
 }
 
+// Whether the span has the tick `at`, where `end` stands for all the ticks from there on.
+spec fn reaches(span: Span, at: Int, end: Int) -> Bool {
+  span.from < span.to and min(span.from, end) <= at < span.to
+}
+
 pub fn window(interval: Interval, tick: Int) -> Span {
   Span { from: tick + interval.first, to: tick + interval.last + 1 }
 }
 
 fn prefix_grounds(operator: Prefix, track: [Verdict], tick: Int) -> Span {
+  require 0 <= tick < track.size
+  claim every at in 0..=track.size {
+    reaches(result, at, track.size) == prefix_rests_on(operator, track, tick, at)
+  }
+
   onward = Span { from: tick, to: track.size + 1 }
   match operator {
     :negation => Span.at(tick)
@@ -84,6 +196,16 @@ fn witness_or_all(decisive: Verdict, track: [Verdict], span: Span) -> Span {
 }
 
 fn until_grounds(verdict: Verdict, left: [Verdict], right: [Verdict], from: Int) -> List<Span> {
+  require 0 <= from < left.size and left.size == right.size
+  claim result.size == 2
+  claim if verdict == judge_infix(:until, left, right, from) {
+    every at in 0..=left.size {
+      reaches(result[0], at, left.size) == rests_on_left(:until, verdict, left, right, from, at)
+        and reaches(result[1], at, left.size)
+          == rests_on_right(:until, verdict, left, right, from, at)
+    }
+  }
+
   (goal, stop) = (next_tick_with(:holds, right, from), next_tick_with(:failed, left, from))
 
   // The left side needn't hold at the goal. With no goal in sight, it's needed past the end.
@@ -100,6 +222,9 @@ fn until_grounds(verdict: Verdict, left: [Verdict], right: [Verdict], from: Int)
 
 // Returns the track's size if there's no such tick.
 pub fn next_tick_with(verdict: Verdict, track: [Verdict], from: Int) -> Int {
+  claim result == track.size or (from <= result and track.get(result) == verdict)
+  claim every tick in from..result { track.get(tick) != verdict }
+
   for tick in from..track.size {
     if track[tick] == verdict { return tick }
   }

@@ -21,6 +21,29 @@ test "one witness is enough, and so is one side" {
   expect shown("a and b", "#", ".") == ["", "tick 0"]
 }
 
+// The sides that are highlighted when a and b are false and false, false and true, and so on.
+fn sides_shown(connective: Str) -> List<Text> {
+  [(".", "."), (".", "#"), ("#", "."), ("#", "#")].map(((a, b)) => {
+    ticks = shown("a {connective} b", a, b)
+    ticks[0].replace("tick 0", "a") + ticks[1].replace("tick 0", "b")
+  })
+}
+
+test "a side that has no part in a connective's verdict isn't highlighted" {
+  expect sides_shown("and") == ["a", "a", "b", "ab"]
+  expect sides_shown("or") == ["ab", "b", "a", "a"]
+  expect sides_shown("implies") == ["a", "a", "ab", "b"]
+  expect sides_shown("iff") == ["ab", "ab", "ab", "ab"]
+}
+
+test "nothing outside a window is highlighted" {
+  expect shown("next a", "###") == ["tick 1", ""]
+  expect shown("within 2..3 a", "##..##") == ["ticks 2–3", ""]
+  expect shown("within 2..4 a", "##.###") == ["tick 3", ""]
+  expect shown("throughout 2..3 a", "..##..") == ["ticks 2–3", ""]
+  expect shown("throughout 2..4 a", "..#...") == ["tick 3", ""]
+}
+
 test "until is explained up to its goal, or up to where it broke" {
   expect shown("a until b", "####", "..##") == ["ticks 0–1", "tick 2"]
   expect shown("a until b", "##..", "...#") == ["tick 2", "ticks 0–2"]

@@ -60,7 +60,7 @@ fn seek(decisive: Verdict, track: [Verdict], first: Int, last: Int) -> Verdict {
   if is_open { :undecided } else { opposite(decisive) }
 }
 
-fn judge_infix(operator: Infix, left: [Verdict], right: [Verdict], tick: Int) -> Verdict {
+pub fn judge_infix(operator: Infix, left: [Verdict], right: [Verdict], tick: Int) -> Verdict {
   (p, q) = (left[tick], right[tick])
   match operator {
     :both => both(p, q)

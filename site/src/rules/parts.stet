@@ -27,6 +27,11 @@ pub spec fn are_laid_out(parts: [Part], trace: Trace) -> Bool {
   every row in 0..parts.size { is_laid_out(parts, row, trace) }
 }
 
+// Whether these are the parts of a formula on some trace, as parts_of gives them.
+pub spec fn are_judged(parts: [Part]) -> Bool {
+  any trace: Trace { are_laid_out(parts, trace) }
+}
+
 pub fn parts_of(formula: Formula, trace: Trace) -> List<Part> {
   claim result.size > 0 and result[0].formula == formula
   claim are_laid_out(result, trace)
