@@ -72,3 +72,9 @@ pub spec fn is_refuted(formula: Formula, trace: Trace, tick: Int) -> Bool {
     }
   }
 }
+
+// Whether the formula has the same verdict on both traces at `tick`.
+pub spec fn agree(formula: Formula, a: Trace, b: Trace, tick: Int) -> Bool {
+  is_confirmed(formula, a, tick) == is_confirmed(formula, b, tick)
+    and is_refuted(formula, a, tick) == is_refuted(formula, b, tick)
+}

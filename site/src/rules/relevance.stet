@@ -113,11 +113,11 @@ pub spec fn rests_on_right(
   }
 }
 
-spec fn is_first(verdict: Verdict, track: [Verdict], from: Int, at: Int) -> Bool {
+pub spec fn is_first(verdict: Verdict, track: [Verdict], from: Int, at: Int) -> Bool {
   from <= at and track.get(at) == verdict and is_absent(verdict, track, from, at)
 }
 
 // Whether no tick from `from` up to `to`, without `to` itself, has this verdict.
-spec fn is_absent(verdict: Verdict, track: [Verdict], from: Int, to: Int) -> Bool {
+pub spec fn is_absent(verdict: Verdict, track: [Verdict], from: Int, to: Int) -> Bool {
   every tick in max(from, 0)..min(to, track.size) { track[tick] != verdict }
 }

@@ -1,7 +1,7 @@
 // Proves that splitting a stretch, or joining its pieces again, never changes a verdict.
 import ./formula { Formula }
 import ./judge { judge }
-import ./meaning { is_confirmed, is_refuted }
+import ./meaning { agree }
 import ./trace { Trace }
 
 pub proof fn splitting_changes_no_verdict(formula: Formula, trace: Trace, row: Int, edge: Int) {
@@ -15,11 +15,6 @@ pub proof fn splitting_changes_no_verdict(formula: Formula, trace: Trace, row: I
   prove every tick in 0..trace.length { agree(formula, trace, split, tick) } by {
     only_values_matter(formula, trace, split, tick)
   }
-}
-
-spec fn agree(formula: Formula, a: Trace, b: Trace, tick: Int) -> Bool {
-  is_confirmed(formula, a, tick) == is_confirmed(formula, b, tick)
-    and is_refuted(formula, a, tick) == is_refuted(formula, b, tick)
 }
 
 proof fn only_values_matter(formula: Formula, a: Trace, b: Trace, tick: Int) {

@@ -1,0 +1,183 @@
+// Proves that the highlights leave out no tick that their verdict needs.
+import ./evidence { Evidence }
+import ./formula { Formula, Infix, Prefix }
+import ./judge { judge }
+import ./meaning { agree, is_drawn, is_exact, is_track_of }
+import ./parts { Part, are_laid_out, is_laid_out }
+import ./relevance { is_absent, is_first, prefix_rests_on, rests_on, rests_on_left, rests_on_right }
+import ./trace { Trace }
+import ./verdict { Verdict }
+
+// However the signals are redrawn outside their highlights, the verdict stays the same.
+pub proof fn highlights_are_enough(
+  parts: [Part],
+  trace: Trace,
+  row: Int,
+  tick: Int,
+  redrawn: Trace,
+) {
+  require are_laid_out(parts, trace) and redrawn.length == trace.length
+  require 0 <= row < parts.size and 0 <= tick < trace.length
+  claim if Evidence(parts, row, tick) returns evidence {
+    if keeps_highlights(redrawn, trace, parts, evidence) {
+      if judge(parts[row].formula, redrawn) returns track { track[tick] == parts[row].track[tick] }
+    }
+  }
+
+  if Evidence(parts, row, tick) returns evidence {
+    if keeps_highlights(redrawn, trace, parts, evidence) {
+      marked_verdicts_stay(parts, evidence, trace, redrawn, row, tick)
+    }
+  }
+}
+
+// Whether `redrawn` is like the trace at each tick that's marked on a signal. Evidence.on_signal
+// claims to highlight just those.
+spec fn keeps_highlights(redrawn: Trace, trace: Trace, parts: [Part], evidence: Evidence) -> Bool {
+  every row, part in parts {
+    if part.formula is :signal(name) {
+      every tick in 0..trace.length {
+        if evidence.has(row, tick) {
+          is_drawn(redrawn, name, tick, true) == is_drawn(trace, name, tick, true)
+            and is_drawn(redrawn, name, tick, false) == is_drawn(trace, name, tick, false)
+        }
+      }
+    }
+  }
+}
+
+// Whether all that a marked verdict rests on is marked too.
+spec fn is_closed(evidence: Evidence, parts: [Part], length: Int) -> Bool {
+  every row, part in parts {
+    every tick in 0..length {
+      every side, below in part.operand_rows {
+        every at in 0..length {
+          if evidence.has(row, tick) and rests_on(parts, row, tick, side, at) {
+            evidence.has(below, at)
+          }
+        }
+      }
+    }
+  }
+}
+
+proof fn marked_verdicts_stay(
+  parts: [Part],
+  evidence: Evidence,
+  a: Trace,
+  b: Trace,
+  row: Int,
+  tick: Int,
+) {
+  require are_laid_out(parts, a) and a.length == b.length
+  require is_closed(evidence, parts, a.length) and keeps_highlights(b, a, parts, evidence)
+  require 0 <= row < parts.size and 0 <= tick < a.length and evidence.has(row, tick)
+  claim agree(parts[row].formula, a, b, tick)
+  decreases parts.size - row
+
+  part = parts[row]
+  prove is_laid_out(parts, row, a)
+  match part.formula {
+    :signal(_) => {}
+    :prefix(operator, p) => {
+      below = part.operand_rows[0]
+      prove every at in 0..a.length {
+        if prefix_rests_on(operator, parts[below].track, tick, at) { agree(p, a, b, at) }
+      } by {
+        prove rests_on(parts, row, tick, 0, at)
+        marked_verdicts_stay(parts, evidence, a, b, below, at)
+      }
+
+      prefix_stays(operator, p, parts[below].track, a, b, tick)
+    }
+    :infix(operator, p, q) => {
+      (first, second) = (part.operand_rows[0], part.operand_rows[1])
+      (verdict, left, right) = (part.track[tick], parts[first].track, parts[second].track)
+      prove every at in 0..a.length {
+        if rests_on_left(operator, verdict, left, right, tick, at) { agree(p, a, b, at) }
+      } by {
+        prove rests_on(parts, row, tick, 0, at)
+        marked_verdicts_stay(parts, evidence, a, b, first, at)
+      }
+
+      prove every at in 0..a.length {
+        if rests_on_right(operator, verdict, left, right, tick, at) { agree(q, a, b, at) }
+      } by {
+        prove rests_on(parts, row, tick, 1, at)
+        marked_verdicts_stay(parts, evidence, a, b, second, at)
+      }
+
+      infix_stays(operator, p, q, verdict, left, right, a, b, tick)
+    }
+  }
+}
+
+proof fn prefix_stays(
+  operator: Prefix,
+  p: Formula,
+  track: [Verdict],
+  a: Trace,
+  b: Trace,
+  tick: Int,
+) {
+  require is_track_of(track, p, a) and a.length == b.length and 0 <= tick < a.length
+  require every at in 0..a.length {
+    if prefix_rests_on(operator, track, tick, at) { agree(p, a, b, at) }
+  }
+
+  claim agree(:prefix(operator, p), a, b, tick)
+
+  spec from = if operator is (:within(i) | :throughout(i)) { tick + i.first } else { tick }
+  has_a_first(:holds, track, from)
+  has_a_first(:failed, track, from)
+  prove agree(:prefix(operator, p), a, b, tick) by { cases operator }
+}
+
+proof fn infix_stays(
+  operator: Infix,
+  p: Formula,
+  q: Formula,
+  verdict: Verdict,
+  left: [Verdict],
+  right: [Verdict],
+  a: Trace,
+  b: Trace,
+  tick: Int,
+) {
+  require is_track_of(left, p, a) and is_track_of(right, q, a)
+  require a.length == b.length and 0 <= tick < a.length
+  require is_exact(verdict, :infix(operator, p, q), a, tick)
+  require every at in 0..a.length {
+    if rests_on_left(operator, verdict, left, right, tick, at) { agree(p, a, b, at) }
+  }
+
+  require every at in 0..a.length {
+    if rests_on_right(operator, verdict, left, right, tick, at) { agree(q, a, b, at) }
+  }
+
+  claim agree(:infix(operator, p, q), a, b, tick)
+
+  if operator == :until {
+    has_a_first(:holds, right, tick)
+    has_a_first(:failed, left, tick)
+    prove agree(:infix(:until, p, q), a, b, tick) by { cases verdict }
+  } else {
+    prove is_exact(left[tick], p, a, tick) and is_exact(right[tick], q, a, tick)
+    prove agree(:infix(operator, p, q), a, b, tick) by { cases operator }
+  }
+}
+
+proof fn has_a_first(verdict: Verdict, track: [Verdict], from: Int) {
+  require from >= 0
+  claim is_absent(verdict, track, from, track.size)
+    or any at in from..track.size { is_first(verdict, track, from, at) }
+  decreases max(track.size - from, 0)
+
+  if from < track.size {
+    if track[from] == verdict {
+      prove is_first(verdict, track, from, from)
+    } else {
+      has_a_first(verdict, track, from + 1)
+    }
+  }
+}
