@@ -28,7 +28,7 @@ pub fn judge(formula: Formula, trace: Trace) -> List<Verdict> {
 }
 
 // All the ticks past the end are alike, so the first of them stands for the rest.
-fn judge_prefix(operator: Prefix, track: [Verdict], tick: Int) -> Verdict {
+pub fn judge_prefix(operator: Prefix, track: [Verdict], tick: Int) -> Verdict {
   require 0 <= tick < track.size
   claim never panics
   claim terminates

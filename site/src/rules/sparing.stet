@@ -1,0 +1,55 @@
+// Proves that relevance.stet gives a verdict of holds or fails no tick to spare. If all that's
+// known of its operands is the ticks that it rests on, less any one of them, then it's undecided.
+import ./formula { Infix, Prefix }
+import ./judge { judge_infix, judge_prefix }
+import ./relevance { prefix_rests_on, rests_on_left, rests_on_right }
+import ./verdict { Verdict, verdict_at }
+
+pub proof fn a_prefix_spares_no_tick(
+  operator: Prefix,
+  track: [Verdict],
+  tick: Int,
+  known: [Verdict],
+  spared: Int,
+) {
+  require 0 <= tick < track.size and known.size == track.size and 0 <= spared <= track.size
+  require judge_prefix(operator, track, tick) != :undecided
+  require every at, it in known {
+    it == :undecided or (it == track[at] and prefix_rests_on(operator, track, tick, at))
+  }
+
+  require prefix_rests_on(operator, track, tick, spared) and verdict_at(known, spared) == :undecided
+  claim judge_prefix(operator, known, tick) == :undecided
+}
+
+pub proof fn an_infix_spares_no_tick(
+  operator: Infix,
+  left: [Verdict],
+  right: [Verdict],
+  tick: Int,
+  known_left: [Verdict],
+  known_right: [Verdict],
+  spared: Int,
+) {
+  require right.size == left.size and known_left.size == left.size and known_right.size == left.size
+  require 0 <= tick < left.size and 0 <= spared <= left.size
+
+  spec verdict = judge_infix(operator, left, right, tick)
+
+  require verdict != :undecided
+  require every at, it in known_left {
+    it == :undecided or (it == left[at] and rests_on_left(operator, verdict, left, right, tick, at))
+  }
+
+  require every at, it in known_right {
+    it == :undecided
+      or (it == right[at] and rests_on_right(operator, verdict, left, right, tick, at))
+  }
+
+  require (rests_on_left(operator, verdict, left, right, tick, spared)
+      and verdict_at(known_left, spared) == :undecided)
+    or (rests_on_right(operator, verdict, left, right, tick, spared)
+      and verdict_at(known_right, spared) == :undecided)
+
+  claim judge_infix(operator, known_left, known_right, tick) == :undecided
+}
