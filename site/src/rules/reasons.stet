@@ -8,12 +8,22 @@ import ./verdict { Verdict }
 // The part in `row` has this verdict all through `span`.
 pub data Step { key row: Int, span: Span, verdict: Verdict, finding: Text, reason: Text }
 
+spec fn is_true_of(step: Step, parts: [Part]) -> Bool {
+  part = parts.get(step.row) else return false
+  step.span.from < step.span.to
+    and every tick in step.span.from..step.span.to { part.track.get(tick) == step.verdict }
+}
+
 pub fn explain(parts: [Part], row: Int, tick: Int) -> List<Step> {
+  claim every step in result { is_true_of(step, parts) }
+
   steps_from(parts, row, Span.at(tick))
 }
 
 // A step about several ticks ends its branch, since each of them may have its own reason.
 fn steps_from(parts: [Part], row: Int, wanted: Span) -> List<Step> {
+  claim every step in result { is_true_of(step, parts) }
+
   part = parts[row]
   span = telling_ticks(part.track, wanted) else return []
   verdict = part.track[span.from]

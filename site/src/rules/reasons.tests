@@ -1,4 +1,5 @@
 import random
+import ./evidence { Evidence }
 import ./helpers { random_formula, random_trace, trace_of }
 import ./notation
 import ./parser { parse }
@@ -40,6 +41,87 @@ test "until names the tick that settled it" {
   expect told("a until b", "###", "..#")[0].ends_with("until the right holds, at tick 2.")
   expect told("a until b", "#..", "..#")[0].ends_with("fails at tick 1, before the right has held.")
   expect told("a until b", ".", "#")[0].ends_with("so the left isn’t needed.")
+}
+
+// The reason that's given for the verdict at tick 0.
+fn why(text: Str, a: Str, b: Str) -> Text {
+  explain(parts_of(parse(text), trace_of(a, b)), 0, 0)[0].reason
+}
+
+// Each operator with each verdict. On a trace of one tick, "next" makes a side undecided.
+test why {
+  "a and b", "#", "#"          => "Both sides hold."
+  "a and b", "#", "."          => "One side fails, which is enough."
+  "a and next b", ".", ""      => "One side fails, which is enough."
+  "a and next b", "#", ""      => "It hangs on a side that’s undecided."
+  "a or b", ".", "#"           => "One side holds, which is enough."
+  "a or next b", "#", ""       => "One side holds, which is enough."
+  "a or b", ".", "."           => "Both sides fail."
+  "a or next b", ".", ""       => "It hangs on a side that’s undecided."
+  "a implies b", ".", "#"      => "It holds vacuously, since its premise fails."
+  "next a implies b", ".", "#" => "Its conclusion holds."
+  "a implies b", "#", "."      => "Its premise holds, but its conclusion fails."
+  "next a implies b", ".", "." => "It hangs on a side that’s undecided."
+  "a iff b", ".", "."          => "The two sides agree."
+  "a iff b", ".", "#"          => "The two sides disagree."
+  "a iff next b", ".", ""      => "It hangs on a side that’s undecided."
+  "a until b", ".", "#"        => "The right side holds at once, so the left isn’t needed."
+  "a until b", "#.", ".#"      => "The left side lasts until the right holds, at tick 1."
+  "a until b", "#.", ".."      => "The left side fails at tick 1, before the right has held."
+  "a until b", "##", ".."      => "The answer waits on ticks past the end."
+  "not a", ".", ""             => "It’s the opposite of its condition."
+  "not a", "#", ""             => "It’s the opposite of its condition."
+  "not next a", "#", ""        => "So is its condition."
+  "next a", ".#", ""           => "It looks at tick 1."
+  "next a", "#.", ""           => "It looks at tick 1."
+  "next a", "#", ""            => "It looks at tick 1. The answer waits on ticks past the end."
+  "always a", "#..", ""        => "It looks from tick 0 on, and its condition fails at tick 1."
+  "always a", "##", ""         => "Nothing has broken it so far, but no finite trace can confirm “always”."
+  "eventually a", ".##", ""    => "It looks from tick 0 on, and its condition holds at tick 1."
+  "eventually a", "..", ""     => "Nothing has met it so far, but no finite trace can refute “eventually”."
+  "F[1,2] a", "#.#", ""        => "It looks at ticks 1–2, and its condition holds at tick 2."
+  "F[1,2] a", "#..", ""        => "It looks at ticks 1–2, and its condition never holds there."
+  "F[1,2] a", "#.", ""         => "It looks at ticks 1–2. The answer waits on ticks past the end."
+  "G[1,2] a", ".##", ""        => "It looks at ticks 1–2, and its condition holds all that time."
+  "G[1,2] a", ".#.", ""        => "It looks at ticks 1–2, and its condition fails at tick 2."
+  "G[1,2] a", ".#", ""         => "It looks at ticks 1–2. The answer waits on ticks past the end."
+}
+
+test "a reason is about the tick that's asked about" {
+  cases = [
+    ("next a", "It looks at tick 3."),
+    ("eventually b", "It looks from tick 2 on, and its condition holds at tick 4."),
+    ("a until b", "The left side fails at tick 2, before the right has held."),
+    ("not a until b", "The left side lasts until the right holds, at tick 4."),
+    ("a implies b", "It holds vacuously, since its premise fails."),
+  ]
+  for (text, said) in cases {
+    expect explain(parts_of(parse(text), trace_of("#....", "#...#")), 0, 2)[0].reason == said
+  }
+}
+
+test "an explanation follows the sides that count, and no others" {
+  expect told("a or b", "#", ".")[1..] == ["a is true at tick 0."]
+  expect told("a or b", ".", "#")[1..] == ["b is true at tick 0."]
+  expect told("a or b", ".", ".")[1..] == ["a is false at tick 0.", "b is false at tick 0."]
+  expect told("(not a) until b", "...", "..#")[1..]
+    == ["not holds at ticks 0–1.", "b is true at tick 2."]
+}
+
+test "an explanation begins with the question, and only names ticks that are highlighted" (
+  seed: u64,
+) {
+  var rng = random.new(seed)
+  parts = parts_of(random_formula(edit rng, 4), random_trace(edit rng))
+  row = rng.below(parts.size)
+  for tick in 0..parts[row].track.size {
+    (steps, highlighted) = (explain(parts, row, tick), Evidence(parts, row, tick))
+    expect steps[0].row == row and steps[0].span == Span.at(tick)
+    for step in steps {
+      expect highlighted.on_row(step.row)
+        .any(it => it.has(step.span.from) and it.has(step.span.to - 1))
+    }
+  }
 }
 
 test "each step is true of every tick that it names" (seed: u64) {
