@@ -19,6 +19,9 @@ pub var history = undo.History<Notebook>.new(max_steps: 200)
 
 pub live sketch = @notebook.sketches[@notebook.open]
 
+// After any event, a reload would bring back the sketches as they are.
+tested claim @slot.has_failed or @slot.value.read()?.sketches == @notebook.sketches
+
 // Edits the open sketch, as one step for Undo.
 pub fn change(make_change: fn(edit Sketch)) {
   var changed = copy @notebook

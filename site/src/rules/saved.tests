@@ -21,3 +21,42 @@ test "a sketch that the page couldn't have made is refused" {
 
   expect saved.read() is none
 }
+
+// A sketch with these signals besides the one that it reads, and this many examples.
+fn is_read(names: Str, examples: Int) -> Bool {
+  trace = SavedTrace {
+    length: 1,
+    signals: "a {names}".words().list().map(name => (Text(name), Text("#"))),
+  }
+
+  example = SavedExample { name: "Kept", intended: :holds, trace }
+  sketch = SavedSketch {
+    title: "Mine",
+    trace,
+    requirements: ["a"],
+    examples: List.filled(examples, example),
+  }
+
+  sketch.read() is not none
+}
+
+// Each one that's refused has just one fault, so that no check can stand in for another.
+test is_read {
+  "b c d e f g h", 30  => true
+  "b c d e f g h i", 0 => false
+  "b", 31              => false
+  "b b", 0             => false
+  "until", 0           => false
+}
+
+test "a notebook is read whole or not at all, so that the next save can't drop a sketch" {
+  var saved = SavedNotebook.of(Notebook { sketches: samples(), open: 1 })
+  expect saved.read() == Notebook { sketches: samples(), open: 1 }
+  match each(0..3) {
+    0 => saved.sketches[4].requirements = ["always ("]
+    1 => saved.open = 5
+    else => saved.open = -1
+  }
+
+  expect saved.read() is none
+}
