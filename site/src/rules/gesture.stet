@@ -20,6 +20,15 @@ pub type Gesture {
   now: F64,
   has_moved: Bool = false,
 }
+  claim is_inside(@grip, @length)
+
+spec fn is_inside(grip: Grip, length: Int) -> Bool {
+  match grip {
+    :stretch(span) => 0 <= span.from < span.to <= length
+    :edge(edge) => 0 <= edge <= length
+    else => true
+  }
+}
 
 pub fn Gesture.new(signal: Signal, length: Length, position: F64, erases: Bool = false) -> Gesture {
   grip = if erases { Grip.eraser } else { grip_at(signal, length, position) }
@@ -33,6 +42,10 @@ pub fn Gesture.move_to(edit self, position: F64) {
 
 // The signal as it would be if the pointer were let go now.
 pub fn Gesture.outcome(self) -> Signal {
+  // A drag never touches what's hidden past the trace's end.
+  claim every tick in @length..max_ticks { result.values[tick] == @original.values[tick] }
+  claim result.name == @original.name
+
   var signal = copy @original
   (first, last) = (tick_at(@start, @length), tick_at(@now, @length))
   swept = Span { from: min(first, last), to: max(first, last) + 1 }

@@ -42,3 +42,10 @@ test "dragging back to the start restores all that was passed over" {
 test "the eraser draws a false stretch" {
   expect dragged("######", [1.0, 3.5], erases: true) == "#...##"
 }
+
+test "what's hidden past the end is neither grabbed nor painted over" {
+  expect dragged("......####", [6.5, 2.5]) == "..##....##"
+  expect dragged("......####", [7.9, 7.0]) == "......#.##"
+  expect dragged("........##", [7.9, 5.5]) == ".....#####"
+  expect dragged("......####", [6.5, 99.0], erases: true) == "........##"
+}

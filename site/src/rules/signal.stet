@@ -93,11 +93,18 @@ pub fn Signal.paint(edit self, span: Span, value: Bool) {
   }
 }
 
-pub fn Signal.flip(edit self, tick: Tick) { @paint(Span.at(tick), not @values[tick]) }
+pub fn Signal.flip(edit self, tick: Tick) {
+  claim every at in 0..max_ticks { (@values[at] != (old @values)[at]) == (at == tick) }
+
+  @paint(Span.at(tick), not @values[tick])
+}
 
 // Splits the stretch that crosses this edge, or joins the two pieces that meet there.
 pub fn Signal.toggle_split(edit self, edge: Int) {
   claim @values == old @values and @name == old @name
+  claim every at in 0..max_ticks {
+    (@splits[at] != (old @splits)[at]) == (at == edge and at > 0 and @values[at - 1] == @values[at])
+  }
 
   if 0 < edge < max_ticks and @values[edge - 1] == @values[edge] {
     @splits[edge] = not @splits[edge]
