@@ -4,7 +4,7 @@ import random { Rng }
 import ./formula { Formula }
 import ./judge { judge }
 import ./parts { marked_spans }
-import ./signal { Signal, Span, max_ticks }
+import ./signal { Signal, Span, covers, max_ticks }
 import ./trace { Trace }
 import ./verdict { Verdict }
 
@@ -14,6 +14,10 @@ pub const attempts = 400
 const percentages_true = [2, 10, 30, 50, 70, 90, 98]
 
 pub fn disagreements(first: [Verdict], second: [Verdict]) -> List<Span> {
+  claim every tick: Int {
+    covers(result, tick) == (0 <= tick < first.size and first.get(tick) != second.get(tick))
+  }
+
   marked_spans(List.filled_by(first.size, tick => first[tick] != second[tick]))
 }
 

@@ -46,6 +46,7 @@ test "the eraser draws a false stretch" {
 test "what's hidden past the end is neither grabbed nor painted over" {
   expect dragged("......####", [6.5, 2.5]) == "..##....##"
   expect dragged("......####", [7.9, 7.0]) == "......#.##"
+  expect dragged("......#|###", [7.0, 99.0]) == "......####"
   expect dragged("........##", [7.9, 5.5]) == ".....#####"
   expect dragged("......####", [6.5, 99.0], erases: true) == "........##"
 }

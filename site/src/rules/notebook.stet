@@ -4,11 +4,26 @@ import ./sketch { Sketch }
 pub data Notebook { sketches: List<Sketch>, open: Int = 0 } where 0 <= open < sketches.size
 
 pub fn Notebook.with_added(self, sketch: Sketch) -> Notebook {
+  claim is_all_but_open(@sketches, result) and identical(result.sketches[result.open], sketch)
+
   Notebook { sketches: @sketches + [sketch], open: @sketches.size }
 }
 
 // The last sketch can't be removed.
 pub fn Notebook.without_open(self) -> Notebook {
+  claim if @sketches.size == 1 {
+    identical(result, self)
+  } else {
+    is_all_but_open(result.sketches, self)
+  }
+
   if @sketches.size == 1 { return self }
   Notebook { sketches: @sketches[..@open] + @sketches[@open + 1..], open: max(@open - 1, 0) }
+}
+
+// Whether these are all of the notebook's sketches, in order, apart from its open one.
+spec fn is_all_but_open(sketches: [Sketch], notebook: Notebook) -> Bool {
+  sketches.size == notebook.sketches.size - 1 and every i, sketch in sketches {
+    identical(sketch, notebook.sketches[if i < notebook.open { i } else { i + 1 }])
+  }
 }

@@ -127,6 +127,6 @@ test "a trace is kept once, under a name that no other example has" {
     sketch.keep_trace(:holds)
   }
 
-  expect sketch.examples.map(it => "{it.name} has {it.trace.length}")
-    == ["Example 2 has 2", "Example 3 has 3"]
+  expect sketch.examples.map(it => "{it.name} {it.intended.word} on {it.trace.length}")
+    == ["Example 2 holds on 2", "Example 3 holds on 3"]
 }
