@@ -32,3 +32,14 @@ test "the requirement that's being explained is compared with each of the others
   expect tab.texts(css(".compare p"))
     == ["A and C disagree here at ticks 0–9.", "B and C agree at every tick of this trace."]
 }
+
+test "each search is for its own pair of requirements" {
+  tab = open_tab("/")
+  tab.click("Try a variation of B")
+  tab.click("Explain C")
+  tab.click("Find a trace that tells B and C apart")
+  expect tab.has_text(css(".toast"), "B and C agreed") and tab.is_visible("24 ticks")
+  enter(tab, "Formula C", "eventually grant")
+  tab.click("Find a trace that tells B and C apart")
+  expect tab.texts(css(".requirement .verdict"))[1..] == ["undecided at 0", "holds at 0"]
+}

@@ -62,3 +62,10 @@ test "an example is about the whole requirement at tick 0, wherever the playhead
   tab.click("Open One tick late")
   expect tab.is_visible("Why A fails at tick 0")
 }
+
+test "a trace is kept with the verdict of the requirement that's being explained" {
+  tab = open_tab("/")
+  tab.click("Explain B")
+  tab.click("Keep this trace")
+  expect tab.texts(css(".outcome"))[4..] == ["fails not as intended", "undecided"]
+}

@@ -1,5 +1,5 @@
 import test_tabs { css, open_tab }
-import ./reading { highlights }
+import ./reading { enter, highlights }
 
 test "the explanation leads down to the signals, and a step can be followed" with test_tabs {
   tab = open_tab("/")
@@ -11,8 +11,21 @@ test "the explanation leads down to the signals, and a step can be followed" wit
     "within 5 grant fails at tick 9",
     "grant is false at ticks 9–14",
   ]
+  expect tab.texts(css(".why li p")) == [
+    "It looks from tick 0 on, and its condition fails at tick 9.",
+    "Its premise holds, but its conclusion fails.",
+    "It looks at ticks 9–14, and its condition never holds there.",
+  ]
+  expect tab.texts(css(".why .holds[data-mark='✓']")) == ["request is true at tick 9"]
 
   tab.click("within 5 grant fails at tick 9")
   expect tab.texts(css(".why h2")) == ["Why this part of A fails at tick 9"]
   expect (highlights(tab, "request"), highlights(tab, "grant")) == ("", "ticks 9–14")
+}
+
+test "if the part that's being explained goes, the whole requirement is explained" with test_tabs {
+  tab = open_tab("/")
+  tab.click("within 5 grant fails at tick 9")
+  enter(tab, "Formula A", "not grant")
+  expect tab.texts(css(".why h2")) == ["Why A holds at tick 9"]
 }
