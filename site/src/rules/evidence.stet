@@ -30,7 +30,6 @@ pub fn Evidence.new(parts: [Part], row: Int, tick: Int) -> Evidence {
 
   // A part comes before its operands, so one pass takes the marks all the way down.
   for above in 0..parts.size {
-    invariant is_grid(marks, parts.size, end)
     invariant if are_judged(parts) { is_traced(marks, parts, row, tick, above) }
 
     pass_down(edit marks, parts, above)
@@ -61,7 +60,6 @@ fn pass_down(edit marks: List<List<Bool>>, parts: [Part], row: Int) {
   asked = copy marks[row]
   rows = parts[row].operand_rows
   for side, operand in rows {
-    invariant has_shape_of(marks, old marks)
     invariant if are_judged(parts) and is_grid(old marks, parts.size, parts[row].track.size) {
       every below, before in old marks {
         if below <= row {
@@ -123,7 +121,6 @@ pub fn Evidence.on_signal(self, parts: [Part], name: Str) -> List<Span> {
 
   var marks = List.filled(@marks[0].size, false)
   for row, part in parts {
-    invariant marks.size == @marks[0].size
     invariant every tick, mark in marks {
       mark == any above in 0..row {
         parts[above].formula == Formula.signal(name) and @has(above, tick)

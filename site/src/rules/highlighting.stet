@@ -61,6 +61,7 @@ spec fn is_closed(evidence: Evidence, parts: [Part], length: Int) -> Bool {
   }
 }
 
+// By induction from the signals up, each marked verdict is the same on both traces.
 proof fn marked_verdicts_stay(
   parts: [Part],
   evidence: Evidence,
@@ -96,14 +97,12 @@ proof fn marked_verdicts_stay(
       prove every at in 0..a.length {
         if rests_on_left(operator, verdict, left, right, tick, at) { agree(p, a, b, at) }
       } by {
-        prove rests_on(parts, row, tick, 0, at)
         marked_verdicts_stay(parts, evidence, a, b, first, at)
       }
 
       prove every at in 0..a.length {
         if rests_on_right(operator, verdict, left, right, tick, at) { agree(q, a, b, at) }
       } by {
-        prove rests_on(parts, row, tick, 1, at)
         marked_verdicts_stay(parts, evidence, a, b, second, at)
       }
 
@@ -160,24 +159,16 @@ proof fn infix_stays(
   if operator == :until {
     has_a_first(:holds, right, tick)
     has_a_first(:failed, left, tick)
-    prove agree(:infix(:until, p, q), a, b, tick) by { cases verdict }
-  } else {
-    prove is_exact(left[tick], p, a, tick) and is_exact(right[tick], q, a, tick)
-    prove agree(:infix(operator, p, q), a, b, tick) by { cases operator }
+    prove agree(:infix(:until, p, q), a, b, tick)
   }
 }
 
+// A verdict that occurs at all occurs for a first time, and that's the tick that gets marked.
 proof fn has_a_first(verdict: Verdict, track: [Verdict], from: Int) {
   require from >= 0
   claim is_absent(verdict, track, from, track.size)
     or any at in from..track.size { is_first(verdict, track, from, at) }
   decreases max(track.size - from, 0)
 
-  if from < track.size {
-    if track[from] == verdict {
-      prove is_first(verdict, track, from, from)
-    } else {
-      has_a_first(verdict, track, from + 1)
-    }
-  }
+  if from < track.size and track[from] != verdict { has_a_first(verdict, track, from + 1) }
 }
