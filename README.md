@@ -39,6 +39,8 @@ and Copy link puts a whole sketch in a link. A sketch has up to 64 ticks, 8 sign
 - `within 5` counts now and the next five ticks. `within 1..5` leaves out now.
 - `until` needs its right side to happen. The left side needn't hold at that tick.
 - No trace confirms an `always`, or refutes an `eventually`.
+- If several ticks would each settle a verdict, the first is highlighted. If both sides would, the
+  left is.
 
 ## The rules, and what's proved
 
@@ -46,24 +48,51 @@ These are proved for every formula and trace. The files are in site/src/rules.
 
 | Rule | What's proved | Where |
 |-|-|-|
-| Verdicts are exact at every whole tick. | A track has one verdict for each tick. It's "holds" exactly where the three-valued definition confirms the formula, and "fails" exactly where that refutes it. | judge.stet, against meaning.stet |
+| Verdicts are exact at every whole tick. | A track has one verdict for each tick. It's "holds" exactly where the three-valued definition confirms the formula, and "fails" exactly where that refutes it. The definition reads the drawn signals itself, so this covers looking one up. | judge.stet, against meaning.stet |
 | What depends on time past the end is undecided. | A verdict of "holds" or "fails" is right, by the ordinary two-valued meaning, on every run that begins with the trace. So if two futures disagree, the verdict is undecided. A run's ticks go as far as a 64-bit number does. | future.stet |
-| Splitting a stretch never changes a verdict. | Every track is the same after a split or a join, at any edge of any signal. | splitting.stet |
+| Splitting a stretch never changes a verdict. | Every track is the same after a split or a join, at any edge of any signal. Inside a stretch, the split or join does happen, at just that edge. | splitting.stet, signal.stet |
+| Each part has its own track. | The first row is the whole formula, each operand has a row below its operator's, and each row's track is exact. A track or a signal is cut into bars with no gap or overlap, and all of a bar's ticks have the same value. | parts.stet, signal.stet |
+| The highlights are enough. | However the signals are redrawn outside their highlights, with the trace's end left where it is, the verdict stays the same. | highlighting.stet |
+| Nothing else is highlighted. | A tick is highlighted exactly if it's the one that was asked about, or a highlighted verdict rests on it. | evidence.stet, against relevance.stet |
+| A decided verdict rests on no tick to spare. | If just the operands' ticks that it rests on were known, less any one, it would be undecided. | sparing.stet |
 
-It's also proved that judging always ends, and can't panic unless it runs out of stack, and that
-painting a span changes the values of just those ticks.
+It's also proved that:
+
+- Judging always ends, and can't panic unless it runs out of stack.
+- Each step of an explanation has the verdict that its part has at all the ticks that it names.
+- Painting a span sets just those ticks, and a flip changes just its own. A drag never changes a
+  value that's hidden past the trace's end.
+- Two tracks are said to disagree at just the ticks where they do.
+- Adding a sketch, or deleting the open one, keeps all the others, in order.
+
+### Where the proofs stop
+
+- They begin at a formula and a trace, and end at verdicts and spans. Reading the typed text, wording
+  an explanation, and all that the views pass in or draw are only tested.
+- "No tick to spare" is about one operator at a time. Over a whole formula, the highlights aren't
+  always the fewest that would do. An undecided verdict highlights all that it has looked at, and no
+  proof says that each of those ticks matters.
+- Apart from judging, the proofs are about calls that return, and don't rule out a panic.
 
 ## What's only tested
 
-- Looking up a signal's value in a trace, which the proofs share with the code.
 - That undecided isn't overcautious: if no signal is used both for and against a formula, an undecided
   verdict has one future that satisfies it and one that doesn't. This is tried on random formulas.
-- That the highlighted ticks are enough: redrawing the others at random leaves the verdict as it was.
-  They aren't always the fewest that would do.
-- Reading and writing formulas, the explanations, dragging, the examples, Undo, saving and links.
+- That the time past the end lights up on a signal just when the verdict is undecided.
+- Reading and writing formulas. Every spelling of every operator is tried alone, and in random
+  formulas with the fewest brackets. A new spelling needs a place in parser.tests too.
+- The words of the explanations, for each operator with each verdict, and of the paraphrases.
+- That a pick changes just its own part, and which ticks a drag paints.
+- That edits keep a sketch within its limits and able to be read back, and that adding, renaming or
+  removing a signal changes no verdict. Random edits are compared with plain lists.
+- That what's saved is what's shown. This is checked after each event of every page test (pad.stet).
+- The examples, Undo and links.
 - The search for a trace that tells two requirements apart. It's random, so finding none proves nothing.
-- All that the page draws. Page tests read back its tracks, highlights and scores, and compare them
-  with answers that were worked out by hand.
+- What the page draws. Page tests read back its tracks, highlights, reasons and scores, and some bars'
+  places, classes and marks, and compare them with answers that were worked out by hand. No test sees
+  the colors that the style sheets give those classes.
+
+At run time, saved text and links are checked as they're read, and refused whole if any part is wrong.
 
 ## The code
 
