@@ -21,3 +21,14 @@ test "a broken link is reported, and changes nothing" {
   expect tab.has_text(css(".toast"), "That link doesn’t hold a sketch.")
     and tab.count(role(:tab)) == 5
 }
+
+test "opening a link leaves the page at its own address, so a reload and the next link work" {
+  home = each("/sketchpad", "/index.html?from=mail")
+  tab = open_tab(home)
+  tab.click("Copy link")
+  link = tab.copied() else panic("no link")
+
+  friend = open_tab("{home}#{link.cut('#').1 else ""}", browser: "friend")
+  friend.click("Copy link")
+  expect friend.address() == home and friend.copied() == link
+}
