@@ -6,6 +6,9 @@ import widgets/toasts
 import ./pad
 import ./rules/saved { from_fragment, to_fragment }
 
+// Where the page is on its site, which may be in any folder.
+live own_address = Text(router.url.cut('#').0)
+
 pub view ShareButton() {
   <button class="ghost small" aria-label="Copy link" on.click={copy_link()}>
     <Icon name={icons.link}/><span class="wide-only">"Copy link"</span>
@@ -15,7 +18,7 @@ pub view ShareButton() {
 action copy_link() {
   skip if running
 
-  if await Clipboard.write("{window.origin}{router.url.cut('#').0}#{to_fragment(pad.sketch)}") {
+  if await Clipboard.write("{window.origin}{@own_address}#{to_fragment(pad.sketch)}") {
     toasts.show("Copied a link that holds this sketch and its examples.", kind: :success)
   } else {
     toasts.show("This browser wouldn’t copy the link.", kind: :error)
@@ -37,5 +40,5 @@ task open_link {
       toasts.show("That link doesn’t hold a sketch. It may have been cut short.", kind: :error)
   }
 
-  router.replace("/")
+  if Href.on_this_site(@own_address) is some(address) { router.replace(address) }
 }

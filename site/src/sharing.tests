@@ -28,7 +28,7 @@ test "opening a link leaves the page at its own address, so a reload and the nex
   tab.click("Copy link")
   link = tab.copied() else panic("no link")
 
-  friend = open_tab("{home}#{link.cut('#').1 else ""}", browser: "friend")
+  friend = open_tab("{home}#{link.cut('#').1 else ""}")
   friend.click("Copy link")
   expect friend.address() == home and friend.copied() == link
 }
