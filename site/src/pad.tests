@@ -35,3 +35,10 @@ test "saved text that can't be read is set aside, and the samples are shown" {
   tab.click("Keep this trace")
   expect tab.count(role(:tab)) == 5 and tab.stored(:local, "notebook.unread") == damaged
 }
+
+test "a note that's still being typed outlasts a reload" {
+  tab = open_tab("/")
+  tab.type("Note", "Every request is answered in time")
+  tab.reload()
+  expect tab.value("Note") == "Every request is answered in time"
+}
