@@ -1,4 +1,4 @@
-import test_tabs { open_blank_tab, open_tab, role }
+import test_tabs { BrowserTab, css, open_blank_tab, open_tab, role }
 import ./reading { enter }
 
 with test_tabs
@@ -41,4 +41,48 @@ test "a note that's still being typed outlasts a reload" {
   tab.type("Note", "Every request is answered in time")
   tab.reload()
   expect tab.value("Note") == "Every request is answered in time"
+}
+
+// The fields are found on the page, so one that's added later is tried too.
+fn text_fields(tab: BrowserTab) -> List<Text> {
+  selector = ":is(textarea, input:not([type=range]))"
+  labels = tab.screen().split('<').list()[1..].map(field => Text(field.cut(':').0))
+  found = labels.filter(label => tab.count(css("{selector}[aria-label='{label}']")) == 1)
+  expect found.size == tab.count(css(selector)) and found.has("Note")
+  found
+}
+
+test "what's being typed in any text field is saved when the page is left or hidden" {
+  set_time_limit(3m)
+  is_hidden = each(false, true)
+  (tab, reader) = (open_tab("/"), open_tab("/"))
+
+  // From the bottom up, so that the formulas are typed before their signals are renamed.
+  for i, field in reverse text_fields(tab) {
+    typed = if field.starts_with("Formula") { "within {i} grant" } else { "mine{i}" }
+    tab.type(field, typed)
+    if is_hidden { tab.hide() } else { tab.reload() }
+    expect reader.screen().contains(": \"{typed}\">")
+    if is_hidden {
+      tab.show()
+      expect tab.value(css(":focus")) == typed
+    }
+  }
+
+  expect tab.browser_messages().is_empty()
+}
+
+test "the browser asks before leaving behind what couldn't be saved, and not otherwise" {
+  (typed, is_full) = each(("always (", false), ("busy", false), ("grant", true))
+  tab = open_tab("/")
+  tab.set_storage_full(is_full)
+  enter(tab, "Formula A", typed)
+  tab.reload()
+  expect tab.browser_messages() == ["Leave site?"]
+
+  enter(tab, "Formula A", typed)
+  tab.set_storage_full(false)
+  enter(tab, "Formula A", "request")
+  tab.reload()
+  expect tab.browser_messages() == ["Leave site?"] and tab.value("Formula A") == "request"
 }
