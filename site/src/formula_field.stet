@@ -1,4 +1,5 @@
 // The field in which a requirement is typed. The line below it says how the text is being read.
+import router
 import ./pad
 import ./rules/formula { Formula }
 import ./rules/notation
@@ -33,6 +34,12 @@ pub view FormulaField(index: Int, formula: Formula) {
     restart on @text
 
     @draft = none
+  }
+
+  task guard_draft {
+    run while @reading is not :ready(_)
+
+    await router.ask_before_leaving("A formula isn’t finished. Leave anyway?")
   }
 
   fn accept(typed: Formula) {

@@ -1,5 +1,7 @@
 // The sketches and their history. Each change is saved in the browser as it's made.
+import browser
 import json
+import router
 import storage
 import extra/undo
 import ./rules/notebook { Notebook }
@@ -21,6 +23,24 @@ pub live sketch = @notebook.sketches[@notebook.open]
 
 // After any event, a reload would bring back the sketches as they are.
 tested claim @slot.has_failed or @slot.value.read()?.sketches == @notebook.sketches
+
+// A field only hands over its text when the focus leaves it. A page is hidden as it's closed or
+// reloaded, and on a phone that may be the only warning.
+task save_typing_when_hidden {
+  loop {
+    await Window.wait_for(["visibilitychange", "pagehide"])
+    if document.query_selector("input:focus, textarea:focus") is some(field) {
+      field.blur()
+      field.focus(prevent_scroll: true)
+    }
+  }
+}
+
+task guard_unsaved_work {
+  run while @slot.has_failed
+
+  await router.ask_before_leaving("Your changes couldn’t be saved. Leave anyway?")
+}
 
 // Edits the open sketch, as one step for Undo.
 pub fn change(make_change: fn(edit Sketch)) {
