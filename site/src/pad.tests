@@ -86,3 +86,10 @@ test "the browser asks before leaving behind what couldn't be saved, and not oth
   tab.reload()
   expect tab.browser_messages() == ["Leave site?"] and tab.value("Formula A") == "request"
 }
+
+test "a tab stays on its sketch when another tab deletes an earlier one" {
+  (first, second) = (open_tab("/"), open_tab("/"))
+  first.click(role(:tab, "Brackets"))
+  second.click("Delete this sketch")
+  expect first.count(role(:tab)) == 4 and first.value("Title") == "Brackets"
+}
