@@ -87,6 +87,6 @@ fn stored() -> Notebook {
 fn catch_up() {
   sketches = stored().sketches
   if sketches == @notebook.sketches { return }
-  @notebook = Notebook { open: min(@notebook.open, sketches.size - 1), sketches }
+  @notebook = @notebook.with_sketches(sketches)
   @history.clear()
 }

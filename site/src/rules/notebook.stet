@@ -21,6 +21,24 @@ pub fn Notebook.without_open(self) -> Notebook {
   Notebook { sketches: @sketches[..@open] + @sketches[@open + 1..], open: max(@open - 1, 0) }
 }
 
+// Takes the sketches that another tab has saved. The open one stays open, whether it was edited in
+// its place or has moved.
+pub fn Notebook.with_sketches(self, sketches: [Sketch]) -> Notebook {
+  require not sketches.is_empty()
+
+  spec are_others_in_place = sketches.size == @sketches.size
+    and every i, sketch in sketches { i == @open or sketch == @sketches[i] }
+
+  claim result.sketches == sketches
+  claim if are_others_in_place or sketches.get(@open) == @sketches[@open] {
+    result.open == @open
+  } else if sketches.has(@sketches[@open]) {
+    result.sketches[result.open] == @sketches[@open]
+  }
+
+  Notebook { sketches, open: min(@open, sketches.size - 1) }
+}
+
 // Whether these are all of the notebook's sketches, in order, apart from its open one.
 spec fn is_all_but_open(sketches: [Sketch], notebook: Notebook) -> Bool {
   sketches.size == notebook.sketches.size - 1 and every i, sketch in sketches {
