@@ -36,7 +36,11 @@ pub fn Notebook.with_sketches(self, sketches: [Sketch]) -> Notebook {
     result.sketches[result.open] == @sketches[@open]
   }
 
-  Notebook { sketches, open: min(@open, sketches.size - 1) }
+  edited = sketches.get(@open)
+  is_in_place = edited == @sketches[@open]
+    or (edited is some(it) and sketches == @sketches[..@open] + [it] + @sketches[@open + 1..])
+  if is_in_place { return Notebook { sketches, open: @open } }
+  Notebook { sketches, open: sketches.find(@sketches[@open]) else min(@open, sketches.size - 1) }
 }
 
 // Whether these are all of the notebook's sketches, in order, apart from its open one.
