@@ -93,3 +93,21 @@ test "a tab stays on its sketch when another tab deletes an earlier one" {
   second.click("Delete this sketch")
   expect first.count(role(:tab)) == 4 and first.value("Title") == "Brackets"
 }
+
+// Opens a tab that has something to undo and to redo, and then misses another's save, which
+// changed the first sketch's title to "Theirs".
+fn outdated_tab() -> BrowserTab {
+  tab = open_tab("/")
+  for _ in 0..2 { tab.click("Add signal") }
+  tab.click("Undo")
+  theirs = (tab.stored(:local, "notebook") else "").replace("Deadline", "Theirs")
+  tab.store(:local, "notebook", theirs, is_heard: false)
+  tab
+}
+
+test "a tab that missed another's save doesn't erase it by opening a sketch" {
+  tab = outdated_tab()
+  tab.click(role(:tab, "Until"))
+  tab.reload()
+  expect tab.texts(role(:tab))[0] == "Theirs"
+}
