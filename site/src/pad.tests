@@ -111,3 +111,11 @@ test "a tab that missed another's save doesn't erase it by opening a sketch" {
   tab.reload()
   expect tab.texts(role(:tab))[0] == "Theirs"
 }
+
+test "whatever a tab does after it missed a save, it keeps that save and says so" {
+  tab = outdated_tab()
+  tab.click(each("Add signal", "Delete this sketch", "Undo", "Redo"))
+  expect (tab.stored(:local, "notebook") else "").contains("Theirs")
+  expect tab.value("Title") == "Theirs" and tab.count(css(".signal")) == 3
+  expect tab.has_text(css(".toast"), "Another tab") and tab.is_disabled("Undo")
+}
