@@ -4,14 +4,18 @@ import json
 import router
 import storage
 import extra/undo
+import widgets/toasts
 import ./rules/notebook { Notebook }
 import ./rules/samples { samples }
 import ./rules/saved { SavedNotebook }
 import ./rules/sketch { Sketch }
 
+// What the slot holds while nothing is saved.
+live starting_point = SavedNotebook.of(Notebook { sketches: samples() })
+
 live slot = storage.slot(
   "notebook",
-  SavedNotebook.of(Notebook { sketches: samples() }),
+  @starting_point,
   from_text: text => readable(text),
   on.outside_change: catch_up(),
 )
@@ -72,7 +76,21 @@ fn commit(take changed: Notebook) {
   save()
 }
 
-fn save() { @slot.set(SavedNotebook.of(@notebook)) }
+// A tab can miss another's saves. It then gives up its one change, rather than erase all of those.
+fn save() {
+  known = [copy @slot.value.sketches, copy @starting_point.sketches]
+  wanted = SavedNotebook.of(@notebook)
+  is_saved = @slot.change(saved => {
+    if not known.has(saved.sketches) { return false }
+    saved = copy wanted
+    true
+  })
+
+  catch_up()
+  if not is_saved {
+    toasts.show("Another tab had changed the sketches. Check your last edit.", kind: :warning)
+  }
+}
 
 fn readable(text: Str) -> SavedNotebook? {
   saved = try json.try_decode<SavedNotebook>(text)

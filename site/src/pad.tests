@@ -116,6 +116,27 @@ test "whatever a tab does after it missed a save, it keeps that save and says so
   tab = outdated_tab()
   tab.click(each("Add signal", "Delete this sketch", "Undo", "Redo"))
   expect (tab.stored(:local, "notebook") else "").contains("Theirs")
-  expect tab.value("Title") == "Theirs" and tab.count(css(".signal")) == 3
   expect tab.has_text(css(".toast"), "Another tab") and tab.is_disabled("Undo")
+  tab.click(role(:tab, "Theirs"))
+  expect tab.count(css(".signal")) == 3
+}
+
+test "edits that are made while storage is full are all saved once there's room" {
+  tab = open_tab("/")
+  tab.click("Add signal")
+  tab.set_storage_full(true)
+  for _ in 0..2 { tab.click("Add signal") }
+  tab.set_storage_full(false)
+  tab.click("Add signal")
+  tab.reload()
+  expect tab.count(css(".signal")) == 6
+}
+
+test "an open tab saves its sketches again if they were damaged or cleared behind its back" {
+  tab = open_tab("/")
+  for _ in 0..2 { tab.click("Add signal") }
+  tab.store(:local, "notebook", each(some("nonsense"), none), is_heard: false)
+  tab.click("Add signal")
+  tab.reload()
+  expect tab.count(css(".signal")) == 5
 }
