@@ -140,3 +140,10 @@ test "an open tab saves its sketches again if they were damaged or cleared behin
   tab.reload()
   expect tab.count(css(".signal")) == 5
 }
+
+// A test can't kill its browser.
+test "edits are saved in the one area that outlasts a killed browser" {
+  tab = open_tab("/")
+  tab.click("Add signal")
+  expect (tab.stored(:unsent, "notebook") else "").contains("signal1")
+}
