@@ -10,13 +10,16 @@ import ./rules/samples { samples }
 import ./rules/saved { SavedNotebook }
 import ./rules/sketch { Sketch }
 
-// What the slot holds while nothing is saved.
-live starting_point = SavedNotebook.of(Notebook { sketches: samples() })
+// What the slot holds while nothing is saved in it. Earlier versions of the page saved in :local.
+var starting_point = readable(Storage.get(:local, "notebook") else "")
+  else SavedNotebook.of(Notebook { sketches: samples() })
 
+// Only the :unsent area outlasts a browser that's killed.
 live slot = storage.slot(
   "notebook",
   @starting_point,
   from_text: text => readable(text),
+  area: :unsent,
   on.outside_change: catch_up(),
 )
 

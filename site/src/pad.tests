@@ -29,11 +29,11 @@ test "two tabs share their edits, and neither can undo the other's" {
 
 test "saved text that can't be read is set aside, and the samples are shown" {
   damaged = each("nonsense", `{"sketches":[],"open":0}`)
-  tab = open_blank_tab()
-  tab.store(:local, "notebook", damaged)
-  tab.visit("/")
+  tab = open_tab("/")
+  tab.store(:unsent, "notebook", damaged)
+  tab.reload()
   tab.click("Keep this trace")
-  expect tab.count(role(:tab)) == 5 and tab.stored(:local, "notebook.unread") == damaged
+  expect tab.count(role(:tab)) == 5 and tab.stored(:unsent, "notebook.unread") == damaged
 }
 
 test "a note that's still being typed outlasts a reload" {
@@ -100,8 +100,8 @@ fn outdated_tab() -> BrowserTab {
   tab = open_tab("/")
   for _ in 0..2 { tab.click("Add signal") }
   tab.click("Undo")
-  theirs = (tab.stored(:local, "notebook") else "").replace("Deadline", "Theirs")
-  tab.store(:local, "notebook", theirs, is_heard: false)
+  theirs = (tab.stored(:unsent, "notebook") else "").replace("Deadline", "Theirs")
+  tab.store(:unsent, "notebook", theirs, is_heard: false)
   tab
 }
 
@@ -115,7 +115,7 @@ test "a tab that missed another's save doesn't erase it by opening a sketch" {
 test "whatever a tab does after it missed a save, it keeps that save and says so" {
   tab = outdated_tab()
   tab.click(each("Add signal", "Delete this sketch", "Undo", "Redo"))
-  expect (tab.stored(:local, "notebook") else "").contains("Theirs")
+  expect (tab.stored(:unsent, "notebook") else "").contains("Theirs")
   expect tab.has_text(css(".toast"), "Another tab") and tab.is_disabled("Undo")
   tab.click(role(:tab, "Theirs"))
   expect tab.count(css(".signal")) == 3
@@ -135,7 +135,7 @@ test "edits that are made while storage is full are all saved once there's room"
 test "an open tab saves its sketches again if they were damaged or cleared behind its back" {
   tab = open_tab("/")
   for _ in 0..2 { tab.click("Add signal") }
-  tab.store(:local, "notebook", each(some("nonsense"), none), is_heard: false)
+  tab.store(:unsent, "notebook", each(some("nonsense"), none), is_heard: false)
   tab.click("Add signal")
   tab.reload()
   expect tab.count(css(".signal")) == 5
@@ -146,4 +146,16 @@ test "edits are saved in the one area that outlasts a killed browser" {
   tab = open_tab("/")
   tab.click("Add signal")
   expect (tab.stored(:unsent, "notebook") else "").contains("signal1")
+}
+
+test "sketches that an earlier version saved are carried over" {
+  tab = open_blank_tab()
+  trace = `{"length":4,"signals":[["a",".#|#"]]}`
+  only = `{"title":"Old","trace":` + trace + `,"requirements":["next a"]}`
+  tab.store(:local, "notebook", `{"sketches":[` + only + `],"open":0}`)
+  tab.visit("/")
+  tab.click("Add signal")
+  tab.reload()
+  expect tab.texts(role(:tab)) == ["Old"] and tab.count(css(".signal")) == 2
+  expect reading.true_stretches(tab, "a") == "tick 1, tick 2"
 }
