@@ -36,7 +36,7 @@ pub fn Notebook.with_sketches(self, sketches: [Sketch]) -> Notebook {
     result.sketches[result.open] == @sketches[@open]
   }
 
-  edited = sketches.get(@open)
+  edited: read Sketch? = sketches.get(@open)
   is_in_place = edited == @sketches[@open]
     or (edited is some(it) and sketches == @sketches[..@open] + [it] + @sketches[@open + 1..])
   if is_in_place { return Notebook { sketches, open: @open } }
