@@ -159,3 +159,14 @@ test "sketches that an earlier version saved are carried over" {
   expect tab.texts(role(:tab)) == ["Old"] and tab.count(css(".signal")) == 2
   expect reading.true_stretches(tab, "a") == "tick 1, tick 2"
 }
+
+test "the page says so if it shows the samples in place of sketches that it can't read" {
+  tab = open_tab("/")
+  tab.store(each(:unsent, :local), "notebook", `{"sketches":[],"open":0}`)
+  expect tab.count(css(".toast")) == 0
+  tab.reload()
+  expect tab.count(css(".toast"), showing: "couldn’t be read") == 1
+  tab.click("Add signal")
+  tab.reload()
+  expect tab.count(css(".toast")) == 0
+}
