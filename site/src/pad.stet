@@ -10,9 +10,12 @@ import ./rules/samples { samples }
 import ./rules/saved { SavedNotebook }
 import ./rules/sketch { Sketch }
 
-// What the slot holds while nothing is saved in it. Earlier versions of the page saved in :local.
-var starting_point = readable(Storage.get(:local, "notebook") else "")
-  else SavedNotebook.of(Notebook { sketches: samples() })
+// Earlier versions of the page saved here.
+var earlier_text = Storage.get(:local, "notebook")
+
+// What the slot holds while nothing is saved in it.
+live starting_point =
+  readable(@earlier_text else "") else SavedNotebook.of(Notebook { sketches: samples() })
 
 // Only the :unsent area outlasts a browser that's killed.
 live slot = storage.slot(
@@ -30,6 +33,16 @@ pub live sketch = @notebook.sketches[@notebook.open]
 
 // After any event, a reload would bring back the sketches as they are.
 tested claim @slot.has_failed or @slot.value.read()?.sketches == @notebook.sketches
+
+task report_unreadable {
+  is_earlier_unreadable = @earlier_text is some(text) and readable(text) is none
+  if @slot.is_unreadable or (@slot.found is none and is_earlier_unreadable) {
+    toasts.show(
+      "Your saved sketches couldn’t be read. Their text is still in this browser’s storage.",
+      kind: :error,
+    )
+  }
+}
 
 // A field only hands over its text when the focus leaves it. A page is hidden as it's closed or
 // reloaded, and on a phone that may be the only warning.
