@@ -65,3 +65,12 @@ test "the drag that each sample suggests makes its requirements agree" {
     expect tab.texts(css(".requirement .verdict")) == ["{verdict} at 0", "{verdict} at 0"]
   }
 }
+
+test "Redo opens the sketch that it changes" {
+  tab = open_tab("/")
+  enter(tab, "Formula A", "grant")
+  tab.click(role(:tab, "Until"))
+  tab.click("Undo")
+  tab.click("Redo")
+  expect (tab.value("Title"), tab.value("Formula A")) == ("Deadline", "grant")
+}
