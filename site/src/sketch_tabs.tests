@@ -74,3 +74,27 @@ test "Redo opens the sketch that it changes" {
   tab.click("Redo")
   expect (tab.value("Title"), tab.value("Formula A")) == ("Deadline", "grant")
 }
+
+test "Undo and Redo show what they bring back or change, from whichever sketch is open" {
+  tab = open_tab("/")
+  tab.click(role(:tab, "Until"))
+  tab.click("Keep this trace")
+  tab.click(role(:tab, "Brackets"))
+  tab.click("Delete this sketch")
+  tab.click("New sketch")
+  tab.click("Blank sketch")
+  tab.click("Add signal")
+
+  // A step that takes a sketch away has none to show.
+  steps: List<(Str, Str?)> = [
+    ("Undo", "Untitled"), ("Undo", none), ("Undo", "Brackets"), ("Undo", "Until"),
+    ("Redo", "Until"), ("Redo", none), ("Redo", "Untitled"), ("Redo", "Untitled"),
+  ]
+  for elsewhere in ["Deadline", "Settling down"] {
+    for (button, shown) in steps {
+      tab.click(role(:tab, elsewhere))
+      tab.click(button)
+      if shown is some(title) { expect tab.value("Title") == title }
+    }
+  }
+}
