@@ -79,11 +79,18 @@ pub fn open(index: Int) {
 }
 
 pub fn step_back() {
-  if @history.undo(edit @notebook) { save() }
+  var restored = copy @notebook
+  if @history.undo(edit restored) { restore(restored) }
 }
 
 pub fn step_forward() {
-  if @history.redo(edit @notebook) { save() }
+  var restored = copy @notebook
+  if @history.redo(edit restored) { restore(restored) }
+}
+
+fn restore(restored: Notebook) {
+  @notebook = restored.open_at_change_from(@notebook)
+  save()
 }
 
 fn commit(take changed: Notebook) {

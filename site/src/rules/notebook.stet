@@ -43,6 +43,18 @@ pub fn Notebook.with_sketches(self, sketches: [Sketch]) -> Notebook {
   Notebook { sketches, open: sketches.find(@sketches[@open]) else min(@open, sketches.size - 1) }
 }
 
+// Opens the sketch that's new or different. If one has gone, there's nothing to show.
+pub fn Notebook.open_at_change_from(self, before: Notebook) -> Notebook {
+  claim identical(result.sketches, @sketches)
+
+  if @sketches.size < before.sketches.size { return self }
+  for open, sketch in @sketches {
+    if before.sketches.get(open) != sketch { return Notebook { sketches: @sketches, open } }
+  }
+
+  self
+}
+
 // Whether these are all of the notebook's sketches, in order, apart from its open one.
 spec fn is_all_but_open(sketches: [Sketch], notebook: Notebook) -> Bool {
   sketches.size == notebook.sketches.size - 1 and every i, sketch in sketches {
