@@ -1,4 +1,4 @@
-import test_tabs { css, open_tab }
+import test_tabs { BrowserTab, css, open_tab }
 import ./reading { click_at, point, true_stretches }
 import ./rules/parser { parse }
 
@@ -46,4 +46,20 @@ test "each condition's symbols in the help are read as its words" {
   for pair in spellings.chunks(2) { expect parse(pair[0]) == parse(pair[1]) }
   tab.click("Close")
   expect tab.count(css(".terms code")) == 0
+}
+
+fn press_until_focused(tab: BrowserTab, key_name: Str, target: Str) {
+  for _ in 0..60 {
+    if tab.is_focused(target) { return }
+    tab.press(key_name)
+  }
+
+  expect tab.is_focused(target)
+}
+
+test "Tab reaches the explanation of a requirement that isn't the last" {
+  tab = open_tab("/")
+  tab.press_in("Explain A", "enter")
+  press_until_focused(tab, "tab", css(".why li:first-child button"))
+  expect tab.texts(css(".why h2")) == ["Why A fails at tick 0"]
 }
