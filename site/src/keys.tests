@@ -63,3 +63,21 @@ test "Tab reaches the explanation of a requirement that isn't the last" {
   press_until_focused(tab, "tab", css(".why li:first-child button"))
   expect tab.texts(css(".why h2")) == ["Why A fails at tick 0"]
 }
+
+test "a key on any part's track chooses it, and it stays chosen wherever Tab goes" {
+  set_time_limit(3m)
+  tab = open_tab("/")
+  for requirement in ["B", "A"] {
+    for row, key_name in ["enter", "space", "end", "left", "home"] {
+      part = "{requirement}{row}"
+      tab.press_in(css("[data-part={part}] .lane"), key_name)
+      if requirement == "A" {
+        press_until_focused(tab, "tab", "Keep this trace")
+      } else {
+        press_until_focused(tab, "shift+tab", "Playhead")
+      }
+
+      expect tab.attribute(css(".part.selected"), "data-part") == part
+    }
+  }
+}
