@@ -49,7 +49,8 @@ pub view Help() {
       <p>"The first six bind tightest, and then the rest in this order."</p>
       <h3>"Keys"</h3>
       <p>
-        "On a signal’s track, Space flips the tick under the playhead, and Enter splits just before it."
+        "On a signal’s track, Space flips the tick under the playhead, and Enter splits just before it. "
+        "On a computed track, either of those asks why, as does moving the playhead."
       </p>
       <shortcuts.Sheet commands={keys.commands}/>
     </dialog.Dialog>

@@ -28,6 +28,9 @@ pub view Lane(label: Str, reading: Str, children: view(), ...div) {
   </div>
 }
 
+// The focus alone doesn't choose a lane, since Tab has to pass over them all to get anywhere else.
+const choosing_keys = ["Enter", " ", "ArrowLeft", "ArrowRight", "Home", "End"]
+
 // A lane along which the pointer drags the playhead.
 pub view ScrubLane(label: Str, reading: Str, children: view(), on.choose) {
   var is_held = false
@@ -41,7 +44,10 @@ pub view ScrubLane(label: Str, reading: Str, children: view(), on.choose) {
   <Lane
     label={label}
     reading={reading}
-    on.focus={on.choose()}
+    on.keydown={
+      if choosing_keys.has(event.key) { on.choose() }
+      if event.key == " " { event.prevent_default() }
+    }
     on.pointerdown={
       @is_held = event.button == 0
       follow(event)
