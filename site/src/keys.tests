@@ -1,5 +1,5 @@
 import test_tabs { BrowserTab, css, open_tab }
-import ./reading { click_at, point, true_stretches }
+import ./reading { click_at, enter, point, true_stretches }
 import ./rules/parser { parse }
 
 with test_tabs
@@ -80,4 +80,20 @@ test "a key on any part's track chooses it, and it stays chosen wherever Tab goe
       expect tab.attribute(css(".part.selected"), "data-part") == part
     }
   }
+}
+
+// Whether the playhead is inside the board's frame, and not behind the labels at its side.
+fn is_playhead_in_sight(tab: BrowserTab) -> Bool {
+  (frame, mark) = (tab.bounding_box(css(".board-scroll")), tab.bounding_box(css(".current")))
+  label = css(".ruler .track-label")
+  covered = if tab.is_visible(label) { tab.bounding_box(label).width } else { 0.0 }
+  frame.x + covered <= mark.x + mark.width / 2.0 <= frame.x + frame.width
+}
+
+test "in a narrow window, the keys can bring the end of a long trace into sight" {
+  tab = open_tab("/")
+  tab.resize(660, 800)
+  enter(tab, "Trace length", "64")
+  tab.press_in("Draw grant", "end")
+  expect is_playhead_in_sight(tab)
 }
