@@ -1,4 +1,4 @@
-import test_tabs { BrowserTab, css, open_tab }
+import test_tabs { BrowserTab, becomes_true, css, open_tab }
 import ./reading { click_at, enter, point, true_stretches }
 import ./rules/parser { parse }
 
@@ -96,4 +96,35 @@ test "in a narrow window, the keys can bring the end of a long trace into sight"
   enter(tab, "Trace length", "64")
   tab.press_in("Draw grant", "end")
   expect is_playhead_in_sight(tab)
+}
+
+test "the playhead stays in sight however it's moved, and a press doesn't scroll the board" {
+  set_time_limit(3m)
+  tab = open_tab("/")
+  tab.resize(each(390, 660), 800)
+  enter(tab, "Trace length", "64")
+  enter(tab, "Formula A", "within 60..60 grant")
+  tab.focus("Playhead")
+  for key_name in List.filled(63, "right") + ["left", "home", "end", "home"] {
+    tab.press(key_name)
+    expect is_playhead_in_sight(tab)
+  }
+
+  start = tab.bounding_box("Playhead").x
+  click_at(tab, "Playhead", 20.5)
+  expect tab.bounding_box("Playhead").x == start
+  tab.press("home")
+  tab.press_in("grant is false at tick 60", "enter")
+  expect is_playhead_in_sight(tab) and tab.texts(css(".current")) == ["60"]
+}
+
+test "the arrow keys scroll a table of examples that's too wide" {
+  tab = open_tab("/")
+  tab.resize(1100, 800)
+  for _ in 0..2 { tab.click("Try a variation of A") }
+  tab.press_in("Keep this trace", "tab")
+  start = tab.bounding_boxes(css(".outcome"))[3].x
+  expect start > tab.bounding_box(css(".examples")).width
+  tab.press("right")
+  expect becomes_true(5s, () => tab.bounding_boxes(css(".outcome"))[3].x < start)
 }
