@@ -6,7 +6,7 @@ import ./requirement_view { Requirement }
 import ./signal_view { SignalRow }
 
 pub view Board() {
-  <div class="board-scroll">
+  <div id="board-scroll" class="board-scroll">
     <div
       class="board tool-{drawing.tool.name}"
       style.--ticks={drawing.trace.length}

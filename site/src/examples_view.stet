@@ -3,6 +3,7 @@ import fields
 import icons { Icon }
 import extra/data_table
 import ./controls { IconButton }
+import ./keys
 import ./pad
 import ./playhead
 import ./requirement_view { VerdictBadge }
@@ -57,7 +58,7 @@ pub view Examples() {
         "Keep a trace and say which verdict you intend at tick 0. " "Every requirement is then checked against it."
       </p>
     } else {
-      <data_table.Table table={@table} label="Examples">
+      <data_table.Table table={@table} label="Examples" on.keydown={keys.keep_arrows(event)}>
         view cell(row, field) { <Cell index={row.index} field={field}/> }
       </data_table.Table>
     }

@@ -110,9 +110,11 @@ test "the playhead stays in sight however it's moved, and a press doesn't scroll
     expect is_playhead_in_sight(tab)
   }
 
+  point(tab, "Playhead", 20.5)
   start = tab.bounding_box("Playhead").x
-  click_at(tab, "Playhead", 20.5)
-  expect tab.bounding_box("Playhead").x == start
+  tab.pointer_down()
+  tab.pointer_up()
+  expect tab.bounding_box("Playhead").x == start and tab.texts(css(".current")) == ["20"]
   tab.press("home")
   tab.press_in("grant is false at tick 60", "enter")
   expect is_playhead_in_sight(tab) and tab.texts(css(".current")) == ["60"]

@@ -37,7 +37,7 @@ pub view ScrubLane(label: Str, reading: Str, children: view(), on.choose) {
 
   fn follow(event: PointerEvent) {
     if @is_held {
-      playhead.move_to(tick_at(position(event), drawing.trace.length))
+      playhead.drag_to(tick_at(position(event), drawing.trace.length))
     }
   }
 

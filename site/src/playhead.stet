@@ -1,4 +1,5 @@
 // Which verdict is being explained: that of one part of one requirement, at one tick.
+import page
 import ./drawing
 import ./pad
 import ./rules/evidence { Evidence }
@@ -28,7 +29,19 @@ task rewind {
   select(0, [])
 }
 
-pub fn move_to(target: Int) { @wanted_tick = target.clamp(0, drawing.trace.length - 1) }
+// A board that's too wide is scrolled by the same share as the playhead has gone, which keeps that
+// in sight. Window.scroll_into_view would scroll the page up to the ruler as well.
+pub fn move_to(target: Int) {
+  drag_to(target)
+  if (page.rect(".board"), page.rect("#board-scroll")) is (some(board), some(frame)) {
+    share = F64(@tick) / F64(max(drawing.trace.length - 1, 1))
+    left = (share * (board.width - frame.width)).round().to_int() else panic("widths are finite")
+    Window.scroll("board-scroll", left, 0)
+  }
+}
+
+// The board has to stay still under the pointer.
+pub fn drag_to(target: Int) { @wanted_tick = target.clamp(0, drawing.trace.length - 1) }
 
 pub fn select(index: Int, path: [Int]) {
   @wanted_requirement = index

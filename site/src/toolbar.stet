@@ -1,6 +1,7 @@
 // The drawing tools, and the controls for the trace as a whole.
 import icons { Icon }
 import ./drawing { Tool }
+import ./keys
 import ./pad
 import ./rules/signal { max_ticks }
 import ./rules/trace { max_signals }
@@ -32,7 +33,7 @@ pub view Toolbar() {
         // A slider that's dragged back to where it began reports no change.
         on.pointerup={drawing.finish()}
         on.pointercancel={drawing.finish()}
-        on.keydown={if event.key.starts_with("Arrow") { event.stop_propagation() }}
+        on.keydown={keys.keep_arrows(event)}
       />
       <output>{drawing.trace.length.with_noun("tick", "ticks")}</output>
     </label>
