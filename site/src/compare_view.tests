@@ -43,3 +43,20 @@ test "each search is for its own pair of requirements" {
   tab.click("Find a trace that tells B and C apart")
   expect tab.texts(css(".requirement .verdict"))[1..] == ["undecided at 0", "holds at 0"]
 }
+
+test "two requirements that the board or an example tells apart aren't said to agree" {
+  tab = open_tab("/")
+  burst = "throughout 9 request and throughout 10..19 not request"
+  enter(tab, "Formula A", "always ({burst} implies within 20..22 grant)")
+  enter(tab, "Formula B", "always ({burst} implies within 20..25 grant)")
+  reading.drag(tab, "Draw request", 0.5, 9.5)
+  expect tab.texts(css(".compare p")) == ["A and B disagree here at tick 0."]
+  if each(false, true) {
+    tab.click("Keep this trace")
+    tab.click("Open Just in time")
+  }
+
+  tab.click("Find a trace that tells A and B apart")
+  expect tab.has_text(css(".toast"), "A and B disagree on this trace.")
+  expect tab.texts(css(".requirement .verdict")) == ["fails at 0", "undecided at 0"]
+}
