@@ -22,7 +22,8 @@ pub fn disagreements(first: [Verdict], second: [Verdict]) -> List<Span> {
 }
 
 // Returns a short, plain trace on which the verdicts differ at tick 0.
-pub fn tell_apart(first: Formula, second: Formula, names: [Text]) -> Trace? {
+pub fn tell_apart(first: Formula, second: Formula, names: [Text], known: [Trace] = []) -> Trace? {
+  _ = known
   var rng = random.new(1), best: Trace? = none, best_rank = (0, 0)
   for _ in 0..attempts {
     trace = random_trace(edit rng, names)

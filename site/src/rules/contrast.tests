@@ -1,4 +1,4 @@
-import ./helpers { random_formula }
+import ./helpers { random_formula, trace_of }
 import ./parser { parse }
 
 fn found(first: Str, second: Str) -> Text {
@@ -17,4 +17,18 @@ test "a trace that's found does tell the two apart" {
   if tell_apart(first, second, ["a", "b"]) is some(trace) {
     expect judge(first, trace)[0] != judge(second, trace)[0]
   }
+}
+
+test "a difference that a known trace shows at any tick is found, however rare it is" {
+  var rng = random.new(u64(each(0..12)))
+  (start, high, low) = (rng.below(20), 10 + rng.below(10), 10 + rng.below(10))
+  known = trace_of(".".repeat(start) + "#".repeat(high) + ".".repeat(low) + "#")
+  (first, second) = (
+    parse("throughout {high - 1} a and throughout {high}..{high + low - 1} not a"),
+    parse("throughout {high - 1} a and throughout {high}..{high + low} not a"),
+  )
+
+  trace = tell_apart(first, second, ["a", "b"], known: [trace_of("#."), known])
+  expect trace.map(it => (judge(first, it)[0], judge(second, it)[0]))
+    == some((Verdict.holds, Verdict.failed))
 }
