@@ -5,6 +5,7 @@ import ./examples_view { put_on_board }
 import ./pad
 import ./playhead
 import ./rules/contrast { attempts, disagreements, tell_apart }
+import ./rules/signal { max_ticks }
 import ./rules/sketch { letter }
 
 pub view Compare() {
@@ -32,15 +33,18 @@ view Pair(first: Int, second: Int) {
 
   fn search() {
     formulas = pad.sketch.requirements
-    match tell_apart(formulas[first], formulas[second], pad.sketch.trace.names()) {
+    known = pad.sketch.examples.map(example => example.trace) + [pad.sketch.trace]
+    match tell_apart(formulas[first], formulas[second], pad.sketch.trace.names(), known: known) {
       some(trace) if trace == pad.sketch.trace =>
         toasts.show("This is the plainest trace that was found.")
       some(trace) => {
         put_on_board(trace)
         toasts.show("{@names} disagree on this trace. Undo brings yours back.")
       }
-      none =>
-        toasts.show("{@names} agreed on {attempts} random traces. That’s a hint, and not a proof.")
+      none => toasts.show(
+        "{@names} agreed on {attempts} random traces of {max_ticks} ticks. "
+          + "That’s a hint, and not a proof."
+      )
     }
   }
 

@@ -21,12 +21,11 @@ pub fn disagreements(first: [Verdict], second: [Verdict]) -> List<Span> {
   marked_spans(List.filled_by(first.size, tick => first[tick] != second[tick]))
 }
 
-// Returns a short, plain trace on which the verdicts differ at tick 0.
+// Returns a short, plain trace on which the verdicts differ at tick 0. It tries the `known` traces
+// too, since random ticks seldom make a long pattern.
 pub fn tell_apart(first: Formula, second: Formula, names: [Text], known: [Trace] = []) -> Trace? {
-  _ = known
   var rng = random.new(1), best: Trace? = none, best_rank = (0, 0)
-  for _ in 0..attempts {
-    trace = random_trace(edit rng, names)
+  for trace in List.filled_by(attempts, _ => random_trace(edit rng, names)) + known {
     (one, other) = (judge(first, trace), judge(second, trace))
 
     // No formula looks back, so a disagreement at any tick can be moved to tick 0.
