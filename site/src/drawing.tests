@@ -80,3 +80,11 @@ test "a drag isn't carried over to another sketch" {
   tab.press_in(css("[role=tab][aria-selected=true]"), "home")
   expect true_stretches(tab, "grant") == "ticks 5–6, ticks 16–17"
 }
+
+test "a click with Split at the trace's end changes nothing" {
+  tab = open_tab("/")
+  tab.click("Keep this trace")
+  tab.click("Split")
+  click_at(tab, "Draw grant", 23.7)
+  expect tab.is_visible("This trace is kept")
+}
