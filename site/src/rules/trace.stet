@@ -23,6 +23,17 @@ pub fn Trace.with_split_toggled(self, row: Int, edge: Int) -> Trace {
   require 0 <= row < @signals.size
   claim @has_values_of(result)
 
+  // Just this edge of this signal changes, and only if it's between two like ticks of the trace.
+  claim every other, signal in @signals {
+    every at in 0..max_ticks {
+      (result.signals[other].splits[at] != signal.splits[at])
+        == (other == row
+          and at == edge
+          and 0 < at < @length
+          and signal.values[at - 1] == signal.values[at])
+    }
+  }
+
   var split = copy self
   split.signals[row].toggle_split(edge)
   split
