@@ -35,7 +35,7 @@ pub fn Trace.with_split_toggled(self, row: Int, edge: Int) -> Trace {
   }
 
   var split = copy self
-  split.signals[row].toggle_split(edge)
+  if edge < @length { split.signals[row].toggle_split(edge) }
   split
 }
 
