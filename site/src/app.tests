@@ -21,3 +21,9 @@ test "random use never breaks the page" {
   set_time_limit(3m)
   open_tab("/").run_random_steps(80)
 }
+
+test "a nested part's label shows its whole interval" {
+  tab = open_tab("/")
+  enter(tab, "Formula A", "G (request -> X (grant -> F G[10,20] grant))")
+  expect not tab.overflows_horizontally(css(".track-label"))
+}
