@@ -27,3 +27,13 @@ test "a nested part's label shows its whole interval" {
   enter(tab, "Formula A", "G (request -> X (grant -> F G[10,20] grant))")
   expect not tab.overflows_horizontally(css(".track-label"))
 }
+
+test "the longest labels are shown whole, at any depth and width" {
+  tab = open_tab("/")
+  enter(tab, "Name of grant", "sixteen_letters_")
+  enter(tab, "Formula A", "throughout 998..999 ".repeat(12) + "sixteen_letters_")
+  for width in [320, 390, 660, 1100, 1280, 1920] {
+    tab.resize(width, 800)
+    expect not tab.overflows_horizontally(css(".part .track-label, .operator"))
+  }
+}
