@@ -30,7 +30,7 @@
 .lane {
   position: relative;
   isolation: isolate;
-  height: 1.85rem;
+  min-height: 1.85rem;
   background: linear-gradient(to right, var(--grid) 1px, transparent 0) 0 0 / var(--tick) 100%;
   cursor: pointer;
   outline-offset: -2px;

@@ -9,6 +9,7 @@
   white-space: nowrap;
 }
 
+.operator { flex: initial; overflow-wrap: anywhere; white-space: normal; }
 .operator::after { content: " ▾"; color: var(--muted-foreground); font-family: var(--font-sans); }
 .operator:hover, .operator[aria-expanded=true], .choice:hover { border-color: var(--ink); background: var(--ink-wash); }
 .leaf .operator { color: var(--ink); }
