@@ -32,3 +32,10 @@ test "a difference that a known trace shows at any tick is found, however rare i
   expect trace.map(it => (judge(first, it)[0], judge(second, it)[0]))
     == some((Verdict.holds, Verdict.failed))
 }
+
+test "a trace that's found has none of a known trace's splits" {
+  burst = "throughout 9 a and throughout 10..19 not a"
+  known = trace_of(".#####|#####.....|.....#")
+  trace = tell_apart(parse(burst), parse("{burst} and F[20,20] !a"), ["a", "b"], known: [known])
+  expect trace.map(it => it.signals[0].picture()) == "##########..........#"
+}
