@@ -22,7 +22,15 @@ test "a trace that's found does tell the two apart" {
 test "a difference that a known trace shows at any tick is found, however rare it is" {
   var rng = random.new(u64(each(0..12)))
   (start, high, low) = (rng.below(20), 10 + rng.below(10), 10 + rng.below(10))
-  known = trace_of(".".repeat(start) + "#".repeat(high) + ".".repeat(low) + "#")
+  pattern = "#".repeat(high) + ".".repeat(low) + "#"
+  var known = trace_of(".".repeat(start) + pattern)
+
+  // None of this is needed: splits, another signal, and what's hidden past the end.
+  for _ in 0..20 {
+    known.signals[1].flip(rng.below(max_ticks))
+    known.signals[rng.below(2)].toggle_split(rng.below(max_ticks))
+  }
+
   (first, second) = (
     parse("throughout {high - 1} a and throughout {high}..{high + low - 1} not a"),
     parse("throughout {high - 1} a and throughout {high}..{high + low} not a"),
@@ -31,6 +39,7 @@ test "a difference that a known trace shows at any tick is found, however rare i
   trace = tell_apart(first, second, ["a", "b"], known: [trace_of("#."), known])
   expect trace.map(it => (judge(first, it)[0], judge(second, it)[0]))
     == some((Verdict.holds, Verdict.failed))
+  expect trace == trace_of(pattern)
 }
 
 test "a trace that's found has none of a known trace's splits" {
