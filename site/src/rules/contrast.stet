@@ -57,12 +57,13 @@ fn random_trace(edit rng: Rng, names: [Text]) -> Trace {
 }
 
 fn starting_at(trace: Trace, start: Int) -> Trace {
-  var rest = Trace { length: trace.length - start, signals: copy trace.signals }
-  for edit signal in rest.signals {
-    for tick in start..max_ticks { signal.values[tick - start] = signal.values[tick] }
-  }
+  signals = trace.signals.map(signal => {
+    var rest = Signal { name: signal.name }
+    for tick in start..trace.length { rest.values[tick - start] = signal.values[tick] }
+    rest
+  })
 
-  rest
+  Trace { length: trace.length - start, signals }
 }
 
 // Shortens the trace and clears its ticks, for as long as it `still_works`.
