@@ -21,15 +21,33 @@ only been tried in Chromium.
   it. You can also type, in words or as `G(request -> F[0,5] grant)`. Help lists the conditions and
   the keys.
 - **Ask why.** Drag along the ruler or any computed track. The ticks that explain the verdict there
-  light up, and the side panel follows it down to the signals.
+  light up, and the side panel follows it down to the signals. By keyboard, press Enter or move the
+  playhead on that track.
 - **Compare.** Word a requirement in two ways, and have the page search for a short trace that tells
-  them apart.
+  them apart. It tries your own traces, and random ones.
 - **Keep examples.** Say which verdict you intend for each at tick 0, and every requirement is
   checked against them.
 
 The five sketches that you start with each show a common slip. Your work is saved in the browser,
 and Copy link puts a whole sketch in a link. A sketch has up to 64 ticks, 8 signals, 30 examples, and
 4 requirements of 40 parts each.
+
+Closing the page saves what you're typing. The browser asks first if a formula can't be used yet, or
+if storage is full. Tabs share their sketches, and an edit in one clears the others' Undo.
+
+## Questions for the owner
+
+1. **Should a requirement that's already doomed fail at once?** With a request at the last tick,
+   `G(request -> X grant) and G(request -> X !grant)` is undecided, though every future fails it.
+   Deciding that takes a search over all futures, which can be exponential, and a track would no
+   longer follow from those below it.
+2. **Should an unfinished formula be kept?** Text that can't be used yet is dropped when another sketch
+   is opened, a requirement above it is removed, or a signal in its requirement is renamed. It could be
+   saved with the sketch instead.
+3. **Is Undo enough to protect a drawing?** Opening an example or a search replaces the board's trace,
+   and removing a signal removes it from every example. Undo ends at a reload. The page could ask first.
+4. **Should the highlights be the fewest possible?** `(a or b) and b` lights up both signals, though
+   `b` is enough. The fewest would no longer match the explanation of each part.
 
 ## Where the brief was open
 
@@ -50,7 +68,7 @@ These are proved for every formula and trace. The files are in site/src/rules.
 |-|-|-|
 | Verdicts are exact at every whole tick. | A track has one verdict for each tick. It's "holds" exactly where the three-valued definition confirms the formula, and "fails" exactly where that refutes it. The definition reads the drawn signals itself, so this covers looking one up. | judge.stet, against meaning.stet |
 | What depends on time past the end is undecided. | A verdict of "holds" or "fails" is right, by the ordinary two-valued meaning, on every run that begins with the trace. So if two futures disagree, the verdict is undecided. A run's ticks go as far as a 64-bit number does. | future.stet |
-| Splitting a stretch never changes a verdict. | Every track is the same after a split or a join, at any edge of any signal. Inside a stretch, the split or join does happen, at just that edge. | splitting.stet, signal.stet |
+| Splitting a stretch never changes a verdict. | Every track is the same after a split or a join, at any edge of any signal. Inside a stretch, the split or join does happen, at just that edge of that signal, and never at or past the trace's end. | splitting.stet, trace.stet |
 | Each part has its own track. | The first row is the whole formula, each operand has a row below its operator's, and each row's track is exact. A track or a signal is cut into bars with no gap or overlap, and all of a bar's ticks have the same value. | parts.stet, signal.stet |
 | The highlights are enough. | However the signals are redrawn outside their highlights, with the trace's end left where it is, the verdict stays the same. | highlighting.stet |
 | Nothing else is highlighted. | A tick is highlighted exactly if it's the one that was asked about, or a highlighted verdict rests on it. | evidence.stet, against relevance.stet |
@@ -64,6 +82,8 @@ It's also proved that:
   value that's hidden past the trace's end.
 - Two tracks are said to disagree at just the ticks where they do.
 - Adding a sketch, or deleting the open one, keeps all the others, in order.
+- When another tab's sketches are taken in, the open one stays open if it's still there unchanged, or
+  if it's the only one that changed.
 
 ### Where the proofs stop
 
@@ -85,14 +105,19 @@ It's also proved that:
 - That a pick changes just its own part, and which ticks a drag paints.
 - That edits keep a sketch within its limits and able to be read back, and that adding, renaming or
   removing a signal changes no verdict. Random edits are compared with plain lists.
-- That what's saved is what's shown. This is checked after each event of every page test (pad.stet).
-- The examples, Undo and links.
-- The search for a trace that tells two requirements apart. It's random, so finding none proves nothing.
+- That the sketches are saved as they are, unless storage is full. This is checked after each event of
+  every page test (pad.stet).
+- That leaving the page saves each text field, and that a tab doesn't save over sketches that it hasn't
+  seen. It still can if two tabs save at the same instant, or once full storage has room again.
+- The examples, Undo, links and the keys.
+- The search for a trace that tells two requirements apart. It's random, and stops at 64 ticks, so
+  finding none proves nothing.
 - What the page draws. Page tests read back its tracks, highlights, reasons and scores, and some bars'
   places, classes and marks, and compare them with answers that were worked out by hand. No test sees
   the colors that the style sheets give those classes.
 
 At run time, saved text and links are checked as they're read, and refused whole if any part is wrong.
+Saved text that's refused is left in the browser's storage, and the page says so.
 
 ## The code
 
