@@ -17,3 +17,14 @@ expect said("eventually a") == "At this tick or some later one, a is true."
 expect said("a iff not b") == "a is true exactly if b is false."
 expect said("not (a or b)") == "It’s not so that a is true or b is true."
 expect said("(a or b) and c") == "(a is true or b is true) and c is true."
+
+test "mutual exclusion doesn't read as if grant had to be true" {
+  expect said("always not (request and grant)")
+    == "At this tick and every later one, it’s not so that (request is true and grant is true)."
+}
+
+expect said("not eventually grant")
+  == "It’s not so that (at this tick or some later one, grant is true)."
+
+expect said("request and next (grant or request)")
+  == "request is true and one tick later, (grant is true or request is true)."
