@@ -1,3 +1,5 @@
+import random
+import ./helpers { random_formula }
 import ./parser { parse }
 
 fn said(text: Str) -> Text { paraphrase(parse(text)) }
@@ -28,3 +30,68 @@ expect said("not eventually grant")
 
 expect said("request and next (grant or request)")
   == "request is true and one tick later, (grant is true or request is true)."
+
+// Each phrase, and the notation that it stands for.
+const glossary = [
+  ("it’s not so that", "not"),
+  ("one tick later,", "next"),
+  ("at this tick and every later one,", "always"),
+  ("at this tick or some later one,", "eventually"),
+  ("at some point", "within"),
+  ("at every point", "throughout"),
+  (", which has to happen", ""),
+  (" ticks later,", ""),
+  (" tick later,", ""),
+  (" to ", ".."),
+  ("exactly if", "<->"),
+  ("exactly 0", "within 0..0"),
+  ("exactly 1", "within 1..1"),
+  ("exactly 2", "within 2..2"),
+  (", then", " implies"),
+  ("a is false", "not a"),
+  ("b is false", "not b"),
+  (" is true", ""),
+]
+
+// Reads a paraphrase as someone would who takes an opening phrase to cover as little as it can, and
+// an "if" to run on to the end of its brackets.
+fn read_back(sentence: Str) -> Formula {
+  var words = "({sentence.lower_ascii().replace(".", "")})"
+  for (phrase, written) in glossary { words = words.replace(phrase, written) }
+
+  var text = "", open_ifs = List<Int>()
+  for word in words.replace("(", " ( ").replace(")", " ) ").words() {
+    match word {
+      "(" => open_ifs.push(0)
+      "if" => open_ifs[open_ifs.size - 1] += 1
+      ")" => text.add(")".repeat(open_ifs.pop() else panic("a stray bracket")))
+      else => {}
+    }
+
+    text.add(if word == "if" { "( " } else { "{word} " })
+  }
+
+  parse(text)
+}
+
+// Over a single tick, `throughout` and `within` mean the same and are worded alike.
+fn with_single_ticks_alike(formula: Formula) -> Formula {
+  match formula {
+    :signal(_) => formula
+    :prefix(:throughout(ticks), p) if ticks.first == ticks.last =>
+      :prefix(:within(ticks), with_single_ticks_alike(p))
+    :prefix(operator, p) => :prefix(operator, with_single_ticks_alike(p))
+    :infix(operator, p, q) =>
+      :infix(operator, with_single_ticks_alike(p), with_single_ticks_alike(q))
+  }
+}
+
+test "any paraphrase reads back as its own formula, and shows where each not stops" (seed: u64) {
+  var rng = random.new(seed)
+  for depth in 1..=4 {
+    formula = random_formula(edit rng, depth)
+    sentence = paraphrase(formula)
+    expect read_back(sentence) == with_single_ticks_alike(formula)
+    expect not sentence.replace("not so that (", "").contains("not so that")
+  }
+}
