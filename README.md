@@ -59,6 +59,9 @@ if storage is full. Tabs share their sketches, and an edit in one clears the oth
 - No trace confirms an `always`, or refutes an `eventually`.
 - If several ticks would each settle a verdict, the first is highlighted. If both sides would, the
   left is.
+- A paraphrase puts brackets round what `not` covers, unless that's a bare signal. It also puts them
+  round an `and`, `or`, `iff` or `until` that's directly under `next`, `always`, `eventually`, `within`
+  or `throughout`.
 
 ## The rules, and what's proved
 
@@ -101,7 +104,8 @@ It's also proved that:
 - That the time past the end lights up on a signal just when the verdict is undecided.
 - Reading and writing formulas. Every spelling of every operator is tried alone, and in random
   formulas with the fewest brackets. A new spelling needs a place in parser.tests too.
-- The words of the explanations, for each operator with each verdict, and of the paraphrases.
+- The words of the explanations, for each operator with each verdict, and of the paraphrases. Random
+  paraphrases are read back, word for word, as the formulas that they came from.
 - That a pick changes just its own part, and which ticks a drag paints.
 - That edits keep a sketch within its limits and able to be read back, and that adding, renaming or
   removing a signal changes no verdict. Random edits are compared with plain lists.

@@ -11,7 +11,12 @@ fn clause(formula: Formula) -> Text {
   match formula {
     :signal(name) => "{name} is true"
     :prefix(:negation, :signal(name)) => "{name} is false"
-    :prefix(operator, operand) => "{opening(operator)} {clause(operand)}"
+    :prefix(operator, operand) => {
+      // An implication begins with "if", so its left side can't be taken for the whole operand.
+      needs_brackets =
+        operator == :negation or operand is :infix(:both | :either | :iff | :until, _, _)
+      "{opening(operator)} {if needs_brackets { "({clause(operand)})" } else { clause(operand) }}"
+    }
     :infix(operator, left, right) => {
       // A clause at the end of the sentence needs no brackets to show where it stops.
       last = if right is :infix(_, _, _) { enclosed(right) } else { clause(right) }

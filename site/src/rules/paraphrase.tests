@@ -17,7 +17,9 @@ expect said("throughout 1..3 a") == "At every point 1 to 3 ticks later, a is tru
 expect said("within 2..2 a") == "Exactly 2 ticks later, a is true."
 expect said("eventually a") == "At this tick or some later one, a is true."
 expect said("a iff not b") == "a is true exactly if b is false."
-expect said("not (a or b)") == "It’s not so that a is true or b is true."
+expect said("not (a or b)") == "It’s not so that (a is true or b is true)."
+expect said("not not a") == "It’s not so that (a is false)."
+expect said("next next not a") == "One tick later, one tick later, a is false."
 expect said("(a or b) and c") == "(a is true or b is true) and c is true."
 
 test "mutual exclusion doesn't read as if grant had to be true" {
