@@ -1,9 +1,10 @@
-import test_tabs { css, open_tab }
+import test_tabs { BrowserTab, css, open_tab, role }
 import ./reading { enter, track }
 
 with test_tabs
 
 const first = "always (request implies within 5 grant)"
+const unfinished = "always (request implies (request until"
 
 test "a typed formula is shown as it was read, with a track for each part" {
   tab = open_tab("/")
@@ -61,4 +62,51 @@ test "a requirement's parts can be folded away" {
   expect tab.count(css("[data-part^=A]")) == 1
   tab.click("Show the parts of A")
   expect tab.count(css("[data-part^=A]")) == 5
+}
+
+fn asks_before_leaving(tab: BrowserTab) -> Bool {
+  tab.reload()
+  tab.browser_messages() == ["Leave site?"]
+}
+
+test "unfinished text outlasts a look at another sketch, and leaving asks until it's dropped" {
+  leaves_from_until = each(false, true)
+  tab = open_tab("/")
+  tab.type("Formula A", unfinished)
+  tab.click(role(:tab, "Until"))
+  expect tab.value("Formula A") == "request until grant"
+  if leaves_from_until {
+    expect asks_before_leaving(tab)
+    return
+  }
+
+  tab.click(role(:tab, "Deadline"))
+  expect tab.value("Formula A") == unfinished
+  expect track(tab, "A0") == "fails at ticks 0–9, undecided at ticks 10–23"
+  tab.press_in("Formula A", "escape")
+  expect tab.value("Formula A") == first
+  expect not asks_before_leaving(tab)
+}
+
+test "unfinished text follows its requirement when one above it is removed, and brought back" {
+  tab = open_tab("/")
+  tab.type("Formula B", unfinished)
+  tab.click("Remove requirement A")
+  expect tab.count(css(".requirement")) == 1 and tab.value("Formula A") == unfinished
+  tab.click("Undo")
+  expect (tab.value("Formula A"), tab.value("Formula B")) == (first, unfinished)
+}
+
+test "text that a rename makes usable waits for Enter, or for the focus to leave its field" {
+  typed = "always (request implies within 2 ack)"
+  tab = open_tab("/")
+  tab.type("Formula A", typed)
+  enter(tab, "Name of grant", "ack")
+  expect tab.value("Formula A") == typed
+    and tab.has_text(css("#reading-0"), "Press Enter to use it")
+  expect tab.texts(css("[data-part=A1] .failed")) == ["fails at tick 9"]
+  tab.press_in("Formula A", each("enter", "tab"))
+  expect track(tab, "A1")
+    == "holds at ticks 0–1, fails at tick 2, holds at ticks 3–8, fails at tick 9, "
+      + "holds at ticks 10–20, fails at tick 21, holds at ticks 22–23"
 }
