@@ -14,8 +14,7 @@ import ./rules/sketch { Sketch }
 var earlier_text = Storage.get(:local, "notebook")
 
 // What the slot holds while nothing is saved in it.
-live starting_point =
-  readable(@earlier_text else "") else SavedNotebook.of(Notebook { sketches: samples() })
+live starting_point = readable(@earlier_text else "") else SavedNotebook.of(Notebook(samples()))
 
 // Only the :unsent area outlasts a browser that's killed.
 live slot = storage.slot(
@@ -64,17 +63,19 @@ task guard_unsaved_work {
 
 // Edits the open sketch, as one step for Undo.
 pub fn change(make_change: fn(edit Sketch)) {
-  var changed = copy @notebook
-  make_change(edit changed.sketches[changed.open])
-  commit(changed)
+  var changed = copy @sketch
+  make_change(edit changed)
+  commit(@notebook.with_edited(changed))
 }
+
+pub fn remove_requirement(index: Int) { commit(@notebook.without_requirement(index)) }
 
 pub fn add(added: Sketch) { commit(@notebook.with_added(added)) }
 
 pub fn remove_open() { commit(@notebook.without_open()) }
 
 pub fn open(index: Int) {
-  @notebook.open = index
+  @notebook = @notebook.with_open(index)
   save()
 }
 

@@ -70,7 +70,7 @@ view CopyAndRemove(index: Int) {
   <IconButton
     label="Remove requirement {letter(index)}"
     disabled={count == 1}
-    on.click={pad.change(sketch => sketch.remove_requirement(index))}
+    on.click={pad.remove_requirement(index)}
   >
     <Icon name={icons.x}/>
   </IconButton>

@@ -174,7 +174,7 @@ test "whatever two tabs do, each requirement keeps what's its own" {
   var rng = random.new(u64(each(0..3))), model = Model {}
   for _ in 0..2 { model.add_sheet() }
   tab = open_tab("/")
-  saved = SavedNotebook.of(Notebook { sketches: [blank(), blank()] })
+  saved = SavedNotebook.of(Notebook([blank(), blank()]))
   tab.store(:unsent, "notebook", json.encode(saved))
   tab.reload()
   other = open_tab("/")

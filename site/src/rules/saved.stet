@@ -32,7 +32,7 @@ pub SavedNotebook is Json
 pub fn SavedNotebook.read(self) -> Notebook? {
   sketches = @sketches.filter_map(sketch => sketch.read())
   if sketches.size < @sketches.size or not (0 <= @open < sketches.size) { return none }
-  Notebook { sketches, open: @open }
+  Notebook(sketches).with_open(@open)
 }
 
 pub fn SavedSketch.read(self) -> Sketch? {

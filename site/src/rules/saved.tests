@@ -50,8 +50,8 @@ test is_read {
 }
 
 test "a notebook is read whole or not at all, so that the next save can't drop a sketch" {
-  var saved = SavedNotebook.of(Notebook { sketches: samples(), open: 1 })
-  expect saved.read() == Notebook { sketches: samples(), open: 1 }
+  var saved = SavedNotebook.of(Notebook(samples()).with_open(1))
+  expect saved.read() == Notebook(samples()).with_open(1)
   match each(0..3) {
     0 => saved.sketches[4].requirements = ["always ("]
     1 => saved.open = 5
