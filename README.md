@@ -32,8 +32,23 @@ The five sketches that you start with each show a common slip. Your work is save
 and Copy link puts a whole sketch in a link. A sketch has up to 64 ticks, 8 signals, 30 examples, and
 4 requirements of 40 parts each.
 
-Closing the page saves what you're typing. The browser asks first if a formula can't be used yet, or
-if storage is full. Tabs share their sketches, and an edit in one clears the others' Undo.
+Closing the page saves what you're typing. The browser asks first if any sketch has an unfinished
+formula, or if storage is full. Tabs share their sketches, and an edit in one clears the others' Undo.
+
+### Unfinished formulas
+
+- Text that can't be used yet stays with its requirement, exactly as typed, for as long as the page is
+  open. It never appears in another requirement's field, and changes no verdict until it's used. It
+  isn't saved, or put in a link.
+- Renaming a signal doesn't rewrite the text, but it's read again with the new names. If that makes it
+  usable, it waits for Enter, or for the focus to leave its field. Leaving the page still asks, unless
+  the text now says just what the requirement does.
+- It goes when it's used, on Escape, or when its requirement or sketch is removed. It also goes when a
+  pick, Undo, Redo or another tab changes its requirement, even by a rename.
+- Another tab's edits are known only from the sketches that it saves. If it removes one of two
+  identical neighbors, whether requirements or sketches, there's no telling which. The one that's left
+  then counts as new, and loses its text rather than show the other's. A tab that takes in several
+  edits at once may also lose track of a requirement, or take one with the same formula for it.
 
 ## Questions for the owner
 
@@ -41,12 +56,9 @@ if storage is full. Tabs share their sketches, and an edit in one clears the oth
    `G(request -> X grant) and G(request -> X !grant)` is undecided, though every future fails it.
    Deciding that takes a search over all futures, which can be exponential, and a track would no
    longer follow from those below it.
-2. **Should an unfinished formula be kept?** Text that can't be used yet is dropped when another sketch
-   is opened, a requirement above it is removed, or a signal in its requirement is renamed. It could be
-   saved with the sketch instead.
-3. **Is Undo enough to protect a drawing?** Opening an example or a search replaces the board's trace,
+2. **Is Undo enough to protect a drawing?** Opening an example or a search replaces the board's trace,
    and removing a signal removes it from every example. Undo ends at a reload. The page could ask first.
-4. **Should the highlights be the fewest possible?** `(a or b) and b` lights up both signals, though
+3. **Should the highlights be the fewest possible?** `(a or b) and b` lights up both signals, though
    `b` is enough. The fewest would no longer match the explanation of each part.
 
 ## Where the brief was open

@@ -33,7 +33,7 @@ view Page() {
     </header>
     <SketchTabs/>
     <tabs.Panel id="sketches">
-      <main key={pad.notebook.open}>
+      <main key={pad.sketch_id}>
         <About/>
         <section class="panel sheet" aria-label="Trace"><Toolbar/><Board/></section>
         <aside class="aside"><Why/><Compare/></aside>

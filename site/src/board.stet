@@ -1,6 +1,7 @@
 // The ruler, the signals and the requirements, on one axis of time.
 import ./drawing
 import ./lane { ScrubLane }
+import ./pad
 import ./playhead
 import ./requirement_view { Requirement }
 import ./signal_view { SignalRow }
@@ -14,7 +15,7 @@ pub view Board() {
     >
       <Ruler/>
       for row, signal in drawing.trace.signals key row { <SignalRow row={row} signal={signal}/> }
-      for index, parts in playhead.judged key index { <Requirement index={index} parts={parts}/> }
+      for id in pad.requirement_ids key id.requirement { <Requirement id={id}/> }
     </div>
   </div>
 }

@@ -3,6 +3,7 @@ import router
 import ./pad
 import ./rules/formula { Formula }
 import ./rules/notation
+import ./rules/notebook { RequirementId }
 import ./rules/paraphrase { paraphrase }
 import ./rules/parser { parse }
 import ./rules/sketch { Sketch, letter }
@@ -20,8 +21,31 @@ fn read(text: Str, sketch: Sketch) -> Reading {
   if missing.is_empty() { :ready(formula) } else { :needs_signals(formula, missing.join(", ")) }
 }
 
-pub view FormulaField(index: Int, formula: Formula) {
-  var draft: Text? = none
+// The requirement whose field has the focus.
+var focused: RequirementId? = none
+
+// Leaving the page takes the focus from its field, which uses that one draft if it can.
+fn is_lost_by_leaving(id: RequirementId, draft: Str) -> Bool {
+  place = pad.notebook.find(id) else panic("a draft goes with its requirement")
+  :ready(typed) = read(draft, pad.notebook.sketches[place.sketch]) else return true
+  @focused != id and pad.notebook.formula(id) != typed
+}
+
+task guard_drafts {
+  run while pad.drafts.any((id, draft) => is_lost_by_leaving(id, draft))
+
+  await router.ask_before_leaving("A formula isn’t finished. Leave anyway?")
+}
+
+// A field that's removed while it has the focus gets no on.blur.
+task forget_focus {
+  run while @focused is some(id) and not pad.requirement_ids.has(id)
+
+  @focused = none
+}
+
+pub view FormulaField(id: RequirementId, index: Int, formula: Formula) {
+  live draft: Text? = pad.drafts.get(id)
   live text = notation.write(formula)
   live reading = if @draft is some(draft) {
     read(draft, pad.sketch)
@@ -29,22 +53,9 @@ pub view FormulaField(index: Int, formula: Formula) {
     Reading.ready(formula)
   }
 
-  // A draft is out of date once the requirement has been changed in some other way.
-  task drop_draft {
-    restart on @text
-
-    @draft = none
-  }
-
-  task guard_draft {
-    run while @reading is not :ready(_)
-
-    await router.ask_before_leaving("A formula isn’t finished. Leave anyway?")
-  }
-
   fn accept(typed: Formula) {
     pad.change(sketch => sketch.set_requirement(index, typed))
-    @draft = none
+    pad.drop_draft(id)
   }
 
   fn submit() {
@@ -59,10 +70,14 @@ pub view FormulaField(index: Int, formula: Formula) {
     autocapitalize="off"
     autocomplete="off"
     value={@draft else @text}
-    on.input={@draft = value}
-    on.blur={submit()}
+    on.input={pad.set_draft(id, value)}
+    on.focus={@focused = id}
+    on.blur={
+      @focused = none
+      submit()
+    }
     on.keydown.enter={submit()}
-    on.keydown.escape={@draft = none}
+    on.keydown.escape={pad.drop_draft(id)}
   />
   <p class="reading" id="reading-{index}" class.danger={@reading is not :ready(_)}>
     match @reading {

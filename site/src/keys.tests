@@ -130,3 +130,14 @@ test "the arrow keys scroll a table of examples that's too wide" {
   tab.press("right")
   expect becomes_true(5s, () => tab.bounding_boxes(css(".outcome"))[3].x < start)
 }
+
+test "removing a requirement leaves the focus on the button of the one that takes its letter" {
+  tab = open_tab("/")
+  tab.click("Try a variation of A")
+  tab.press_in("Remove requirement A", "enter")
+  expect tab.count(css(".requirement")) == 2 and tab.is_focused("Remove requirement A")
+  tab.press("enter")
+  expect tab.count(css(".requirement")) == 1
+  tab.press("ctrl+z")
+  expect tab.count(css(".requirement")) == 2
+}

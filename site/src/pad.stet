@@ -5,7 +5,7 @@ import router
 import storage
 import extra/undo
 import widgets/toasts
-import ./rules/notebook { Notebook }
+import ./rules/notebook { Notebook, RequirementId }
 import ./rules/samples { samples }
 import ./rules/saved { SavedNotebook }
 import ./rules/sketch { Sketch }
@@ -28,7 +28,12 @@ live slot = storage.slot(
 pub var notebook = stored()
 pub var history = undo.History<Notebook>.new(max_steps: 200)
 
+// What's been typed for a requirement and not yet used. It's neither saved nor in the history.
+pub var drafts = Map<RequirementId, Text>()
+
 pub live sketch = @notebook.sketches[@notebook.open]
+pub live sketch_id = @notebook.open_id()
+pub live requirement_ids = @notebook.open_requirements()
 
 // After any event, a reload would bring back the sketches as they are.
 tested claim @slot.has_failed or @slot.value.read()?.sketches == @notebook.sketches
@@ -61,11 +66,12 @@ task guard_unsaved_work {
   await router.ask_before_leaving("Your changes couldn’t be saved. Leave anyway?")
 }
 
-// Edits the open sketch, as one step for Undo.
-pub fn change(make_change: fn(edit Sketch)) {
+// Edits the open sketch, as one step for Undo. A requirement that it changes loses its draft,
+// unless `keeps_drafts` is set.
+pub fn change(make_change: fn(edit Sketch), keeps_drafts: Bool = false) {
   var changed = copy @sketch
   make_change(edit changed)
-  commit(@notebook.with_edited(changed))
+  commit(@notebook.with_edited(changed), keeps_drafts: keeps_drafts)
 }
 
 pub fn remove_requirement(index: Int) { commit(@notebook.without_requirement(index)) }
@@ -76,8 +82,12 @@ pub fn remove_open() { commit(@notebook.without_open()) }
 
 pub fn open(index: Int) {
   @notebook = @notebook.with_open(index)
-  save()
+  save(@notebook)
 }
+
+pub fn set_draft(id: RequirementId, text: Str) { @drafts[id] = text }
+
+pub fn drop_draft(id: RequirementId) { _ = @drafts.swap_remove(id) }
 
 pub fn step_back() {
   var restored = copy @notebook
@@ -89,31 +99,38 @@ pub fn step_forward() {
   if @history.redo(edit restored) { restore(restored) }
 }
 
-fn restore(restored: Notebook) {
-  @notebook = restored.open_at_change_from(@notebook)
-  save()
-}
+fn restore(restored: Notebook) { save(restored.open_at_change_from(@notebook)) }
 
-fn commit(take changed: Notebook) {
+fn commit(take changed: Notebook, keeps_drafts: Bool = false) {
   if changed == @notebook { return }
-  @history.record(replace(edit @notebook, changed))
-  save()
+  @history.record(@notebook)
+  save(changed, keeps_drafts: keeps_drafts)
 }
 
 // A tab can miss another's saves. It then gives up its one change, rather than erase all of those.
-fn save() {
+fn save(take changed: Notebook, keeps_drafts: Bool = false) {
   known = [copy @slot.value.sketches, copy @starting_point.sketches]
-  wanted = SavedNotebook.of(@notebook)
+  wanted = SavedNotebook.of(changed)
   is_saved = @slot.change(saved => {
     if not known.has(saved.sketches) { return false }
     saved = copy wanted
     true
   })
 
-  catch_up()
-  if not is_saved {
+  if is_saved {
+    show(changed, keeps_drafts: keeps_drafts)
+  } else {
     toasts.show("Another tab had changed the sketches. Check your last edit.", kind: :warning)
   }
+
+  catch_up()
+}
+
+fn show(take changed: Notebook, keeps_drafts: Bool = false) {
+  before = replace(edit @notebook, changed)
+  @drafts.retain((id, _) => {
+    @notebook.formula(id) is some(formula) and (keeps_drafts or before.formula(id) == formula)
+  })
 }
 
 fn readable(text: Str) -> SavedNotebook? {
@@ -129,6 +146,6 @@ fn stored() -> Notebook {
 fn catch_up() {
   sketches = stored().sketches
   if sketches == @notebook.sketches { return }
-  @notebook = @notebook.with_sketches(sketches)
+  show(@notebook.with_sketches(sketches))
   @history.clear()
 }

@@ -7,22 +7,25 @@ import ./pad
 import ./picker { Picker }
 import ./playhead
 import ./rules/notation
+import ./rules/notebook { RequirementId }
 import ./rules/parts { Part, runs_of }
 import ./rules/signal { Span }
 import ./rules/sketch { letter, max_requirements }
 import ./rules/verdict { Verdict }
 
-pub view Requirement(index: Int, parts: [Part]) {
+pub view Requirement(id: RequirementId) {
   var wants_fold = false
-  live name = letter(index)
-  live is_explained = index == playhead.requirement
+  live index = pad.requirement_ids.find(id) else panic("only the open sketch is drawn")
+  live parts = playhead.judged[@index]
+  live name = letter(@index)
+  live is_explained = @index == playhead.requirement
 
   // The part that's being explained is never hidden.
   live is_folded = @wants_fold and not (@is_explained and playhead.row > 0)
 
   fn toggle_fold() {
     @wants_fold = not @is_folded
-    if @is_explained { playhead.select(index, []) }
+    if @is_explained { playhead.select(@index, []) }
   }
 
   <section class="requirement" aria-label="Requirement {@name}">
@@ -31,13 +34,13 @@ pub view Requirement(index: Int, parts: [Part]) {
         class="plain letter"
         aria-label="Explain {@name}"
         aria-pressed={@is_explained}
-        on.click={playhead.select(index, [])}
+        on.click={playhead.select(@index, [])}
       >
         {@name}
       </button>
-      <FormulaField index={index} formula={parts[0].formula}/>
+      <FormulaField id={id} index={@index} formula={@parts[0].formula}/>
       <div class="actions">
-        <VerdictBadge verdict={parts[0].track[playhead.tick]}>" at {playhead.tick}"</VerdictBadge>
+        <VerdictBadge verdict={@parts[0].track[playhead.tick]}>" at {playhead.tick}"</VerdictBadge>
         <IconButton
           label="{if @is_folded { "Show" } else { "Hide" }} the parts of {@name}"
           on.click={toggle_fold()}
@@ -48,16 +51,21 @@ pub view Requirement(index: Int, parts: [Part]) {
             <Icon name={icons.chevron_up}/>
           }
         </IconButton>
-        <CopyAndRemove index={index}/>
+        <CopyAndRemove index={@index}/>
       </div>
     </header>
-    for row, part in parts key row {
-      if row == 0 or not @is_folded { <PartRow index={index} row={row} part={part}/> }
+    for row, part in @parts key row {
+      if row == 0 or not @is_folded { <PartRow index={@index} row={row} part={part}/> }
     }
   </section>
 }
 
 view CopyAndRemove(index: Int) {
+  fn remove() {
+    pad.remove_requirement(index)
+    if index < pad.sketch.requirements.size { Window.focus("remove-{index}") }
+  }
+
   count = pad.sketch.requirements.size
 
   <IconButton
@@ -68,9 +76,10 @@ view CopyAndRemove(index: Int) {
     <Icon name={icons.copy_plus}/>
   </IconButton>
   <IconButton
+    id="remove-{index}"
     label="Remove requirement {letter(index)}"
     disabled={count == 1}
-    on.click={pad.remove_requirement(index)}
+    on.click={remove()}
   >
     <Icon name={icons.x}/>
   </IconButton>
