@@ -1,5 +1,5 @@
 import test_tabs { css, open_tab }
-import ./reading { enter, highlights }
+import ./reading { click_at, enter, highlights }
 
 test "the explanation leads down to the signals, and a step can be followed" with test_tabs {
   tab = open_tab("/")
@@ -28,4 +28,20 @@ test "if the part that's being explained goes, the whole requirement is explaine
   tab.click("within 5 grant fails at tick 9")
   enter(tab, "Formula A", "not grant")
   expect tab.texts(css(".why h2")) == ["Why A holds at tick 9"]
+}
+
+test "removing a requirement leaves the others their explanation and their folds" with test_tabs {
+  tab = open_tab("/")
+  tab.click("Try a variation of B")
+  enter(tab, "Formula C", "request until grant")
+  tab.click("Hide the parts of A")
+  click_at(tab, "B: eventually grant", 9.5)
+  tab.click("Remove requirement A")
+  expect tab.texts(css(".why h2")) == ["Why this part of A holds at tick 9"]
+  expect tab.texts(css(".why button"))[0] == "eventually grant holds at tick 9"
+  expect tab.is_visible("Hide the parts of A") and tab.is_visible("Hide the parts of B")
+
+  tab.click("Remove requirement A")
+  expect tab.texts(css(".why h2")) == ["Why A fails at tick 9"]
+  expect tab.texts(css(".why button"))[0] == "request until grant fails at tick 9"
 }
