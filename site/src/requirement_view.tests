@@ -11,7 +11,7 @@ import ./rules/saved { SavedNotebook }
 with test_tabs
 
 data Row { serial: Int, operator: Text = "eventually" }
-data Sheet { rows: List<Row>, signal: Text = "grant" }
+data Sheet { serial: Int, rows: List<Row>, signal: Text = "grant" }
 
 data Model {
   sheets: List<Sheet> = [],
@@ -19,6 +19,15 @@ data Model {
   later: List<List<Sheet>> = [],
   last_serial: Int = 0,
   unfinished: Map<Int, Text> = Map(),
+}
+
+// Where someone is in the open sketch. Each formula has two parts, of which the whole is part 0.
+data Bookmark {
+  sheet: Sheet,
+  explained: Int = 0,
+  part: Int = 0,
+  tick: Int = 0,
+  folded: List<Int> = [],
 }
 
 type Edit = retype | pick | rename | vary | remove | add_sketch | delete_sketch
@@ -37,7 +46,7 @@ fn Model.new_serial(edit self) -> Int {
 
 fn Model.add_sheet(edit self) {
   row = Row { serial: @new_serial() }
-  @sheets.push(Sheet { rows: [row] })
+  @sheets.push(Sheet { serial: row.serial, rows: [row] })
 }
 
 fn Model.drop_text_of_changed(edit self, before: [Sheet]) {
@@ -123,6 +132,7 @@ fn Model.make_edit(edit self, edit rng: random.Rng, tab: BrowserTab, is_other_ta
 }
 
 fn Model.renumber(edit self, index: Int) {
+  @sheets[index].serial = @new_serial()
   for row in 0..@sheets[index].rows.size { @sheets[index].rows[row].serial = @new_serial() }
 }
 
@@ -169,6 +179,44 @@ fn Model.expect_shown(self, tab: BrowserTab) {
   }
 }
 
+fn Bookmark.follow(edit self, sheet: Sheet) {
+  if sheet.serial != @sheet.serial {
+    self = Bookmark { sheet }
+    return
+  }
+
+  found = sheet.rows.find_where(row => row.serial == @sheet.rows[@explained].serial)
+  @explained = found else min(@explained, sheet.rows.size - 1)
+  if found is none { @part = 0 }
+  @folded.retain(serial => sheet.rows.any(row => row.serial == serial))
+  @sheet = sheet
+}
+
+// Folds or unfolds a requirement, or asks about one of its parts at the next tick.
+fn Bookmark.move(edit self, edit rng: random.Rng, tab: BrowserTab) {
+  index = rng.below(@sheet.rows.size)
+  (name, serial) = (letter(index), @sheet.rows[index].serial)
+  if @folded.has(serial) {
+    tab.click("Show the parts of {name}")
+    @folded.retain(other => other != serial)
+  } else if rng.below(2) == 0 {
+    tab.click("Hide the parts of {name}")
+    @folded.push(serial)
+    if @explained == index { @part = 0 }
+  } else {
+    tab.press_in(css("[data-part={name}1] .lane"), "right")
+    self = Bookmark { ..self, explained: index, part: 1, tick: min(@tick + 1, 23) }
+  }
+}
+
+fn Bookmark.expect_shown(self, tab: BrowserTab) {
+  expect tab.attribute(css(".part.selected"), "data-part") == "{letter(@explained)}{@part}"
+  expect tab.texts(css(".ruler .current")) == ["{@tick}"]
+  for index, row in @sheet.rows {
+    expect tab.is_visible(css("[data-part={letter(index)}1]")) != @folded.has(row.serial)
+  }
+}
+
 test "whatever two tabs do, each requirement keeps what's its own" {
   set_time_limit(5m)
   var rng = random.new(u64(each(0..3))), model = Model {}
@@ -178,9 +226,13 @@ test "whatever two tabs do, each requirement keeps what's its own" {
   tab.store(:unsent, "notebook", json.encode(saved))
   tab.reload()
   other = open_tab("/")
+  var bookmark = Bookmark { sheet: model.sheets[0] }
   for _ in 0..80 {
+    if rng.below(2) == 0 { bookmark.move(edit rng, tab) }
     model.take_step(edit rng, tab, other)
     model.expect_shown(tab)
+    bookmark.follow(model.sheets[model.open_in(tab)])
+    bookmark.expect_shown(tab)
   }
 
   tab.reload()
