@@ -35,6 +35,11 @@ and Copy link puts a whole sketch in a link. A sketch has up to 64 ticks, 8 sign
 Closing the page saves what you're typing. The browser asks first if any sketch has an unfinished
 formula, or if storage is full. Tabs share their sketches, and an edit in one clears the others' Undo.
 
+The explained part and the folds stay with their requirements when another is removed, or when that's
+undone or redone. If the explained requirement goes, the whole of the one that takes its letter is
+explained, or else the last, and the playhead stays. Opening another sketch starts at the whole of A
+and tick 0, with nothing folded.
+
 ### Unfinished formulas
 
 - Text that can't be used yet stays with its requirement, exactly as typed, for as long as the page is

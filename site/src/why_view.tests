@@ -45,3 +45,18 @@ test "removing a requirement leaves the others their explanation and their folds
   expect tab.texts(css(".why h2")) == ["Why A fails at tick 9"]
   expect tab.texts(css(".why button"))[0] == "request until grant fails at tick 9"
 }
+
+test "if the explained requirement goes, the one that takes its letter is explained, or the last"
+    with test_tabs {
+  (asked, removed, after, after_undo) = each(("C", "B", "B", "C"), ("D", "C", "B", "B"))
+  tab = open_tab("/")
+  for _ in 0..2 { tab.click("Try a variation of A") }
+  tab.press_in(css("[data-part={asked}1] .lane"), "end")
+  tab.click("Remove requirement A")
+  tab.click("Remove requirement {removed}")
+  expect tab.texts(css(".why h2")) == ["Why {after} is undecided at tick 23"]
+  tab.click("Undo")
+  expect tab.texts(css(".why h2")) == ["Why {after_undo} is undecided at tick 23"]
+  tab.click("Redo")
+  expect tab.texts(css(".why h2")) == ["Why {after} is undecided at tick 23"]
+}
