@@ -9,7 +9,7 @@ only been tried in Chromium.
 
     stet run --watch                  # serves the page, and needs Node 22.15 or later
     stet prove --thorough             # checks the proofs
-    stet test --thorough --scripts    # runs the tests, some of them in Chromium
+    stet test --thorough --scripts    # runs the tests, some of them in Chromium, and needs Python 3.10
     stet release                      # writes the site to site/dist
 
 ## Using it
@@ -134,8 +134,10 @@ It's also proved that:
 - The search for a trace that tells two requirements apart. It's random, and stops at 64 ticks, so
   finding none proves nothing.
 - What the page draws. Page tests read back its tracks, highlights, reasons and scores, and some bars'
-  places, classes and marks, and compare them with answers that were worked out by hand. No test sees
-  the colors that the style sheets give those classes.
+  places, classes and marks, and compare them with answers that were worked out by hand.
+- That green means holds, red means fails, and a highlight can be seen. site/test/colors.py reads
+  the pixels of three screens in Chromium, light and dark, at a laptop's width. It looks at fills, and
+  not at the color of text.
 
 At run time, saved text and links are checked as they're read, and refused whole if any part is wrong.
 Saved text that's refused is left in the browser's storage, and the page says so.
