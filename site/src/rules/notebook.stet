@@ -72,6 +72,10 @@ pub fn Notebook.without_requirement(self, index: Int) -> Notebook {
     }
   }
 
+  claim every id: RequirementId {
+    result.formula(id) is none or result.formula(id) == @formula(id)
+  }
+
   var sketch = copy @sketches[@open]
   if sketch.requirements.size == 1 { return self }
   sketch.remove_requirement(index)
