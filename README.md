@@ -55,27 +55,24 @@ and tick 0, with nothing folded.
   then counts as new, and loses its text rather than show the other's. A tab that takes in several
   edits at once may also lose track of a requirement, or take one with the same formula for it.
 
-## Questions for the owner
-
-1. **Should a requirement that's already doomed fail at once?** With a request at the last tick,
-   `G(request -> X grant) and G(request -> X !grant)` is undecided, though every future fails it.
-   Deciding that takes a search over all futures, which can be exponential, and a track would no
-   longer follow from those below it.
-2. **Is Undo enough to protect a drawing?** Opening an example or a search replaces the board's trace,
-   and removing a signal removes it from every example. Undo ends at a reload. The page could ask first.
-3. **Should the highlights be the fewest possible?** `(a or b) and b` lights up both signals, though
-   `b` is enough. The fewest would no longer match the explanation of each part.
-
-## Where the brief was open
+## Rules that the brief left open
 
 - **Undecided is worked out part by part,** in Kleene's three-valued logic, so that each track follows
   from those below it. So `p or not p` is undecided wherever `p` is, though no future could make it
-  fail. The page doesn't look for such tautologies or contradictions, and its Help says so.
+  fail. A doomed requirement may be undecided too, as `G(request -> X grant) and G(request -> X !grant)`
+  is if the only request is at the last tick. The page doesn't look for such tautologies or
+  contradictions, and its Help says so.
 - `within 5` counts now and the next five ticks. `within 1..5` leaves out now.
 - `until` needs its right side to happen. The left side needn't hold at that tick.
 - No trace confirms an `always`, or refutes an `eventually`.
 - If several ticks would each settle a verdict, the first is highlighted. If both sides would, the
   left is.
+- Highlights follow each part's explanation, and needn't be the fewest. `(a or b) and b` may light up
+  both signals, though `b` is enough.
+- Undo is enough to protect a drawing, though it ends at a reload. The page doesn't ask before an
+  example or a search replaces the board's trace, or before a signal is removed from every example.
+- A tab can still save over another's edit in two ways: if both save at the same instant, or once full
+  storage has room again.
 - A paraphrase puts brackets round what `not` covers, unless that's a bare signal. It also puts them
   round an `and`, `or`, `iff` or `until` that's directly under `next`, `always`, `eventually`, `within`
   or `throughout`.
@@ -104,6 +101,8 @@ It's also proved that:
 - Adding a sketch, or deleting the open one, keeps all the others, in order.
 - When another tab's sketches are taken in, the open one stays open if it's still there unchanged, or
   if it's the only one that changed.
+- No two requirements share an id. Removing a requirement or a sketch takes away just its own ids, and
+  leaves the others on the same formulas. Adding a sketch, or any other edit of one, moves no id.
 
 ### Where the proofs stop
 
@@ -129,7 +128,9 @@ It's also proved that:
 - That the sketches are saved as they are, unless storage is full. This is checked after each event of
   every page test (pad.stet).
 - That leaving the page saves each text field, and that a tab doesn't save over sketches that it hasn't
-  seen. It still can if two tabs save at the same instant, or once full storage has room again.
+  seen, apart from the two ways above.
+- That unfinished text, folds and the explanation follow their requirements' ids, and that the ids are
+  right after Undo, Redo and another tab's edits. Random steps in two tabs are compared with a plain model.
 - The examples, Undo, links and the keys.
 - The search for a trace that tells two requirements apart. It's random, and stops at 64 ticks, so
   finding none proves nothing.
@@ -144,8 +145,9 @@ Saved text that's refused is left in the browser's storage, and the page says so
 
 ## The code
 
-site/src/rules has the rules, with no vars or views. In site/src, pad.stet has the sketches and their
-history, drawing.stet the drag that's under way, and playhead.stet the verdict that's being explained.
+site/src/rules has the rules, with no vars or views. In site/src, pad.stet has the sketches, their
+history and the unfinished text, drawing.stet the drag that's under way, and playhead.stet the verdict
+that's being explained. What belongs to a requirement is kept by its id, from rules/notebook.stet.
 The rest is views and keys, starting from app.stet. The styles are in site/style.css and site/styles.
 
 The page uses Stet's look, icons, data_table, undo, tabs, menus, dialog, toasts, tooltips and
