@@ -17,6 +17,9 @@ only been tried in Chromium.
 - **Draw.** Drag on a signal to draw a true stretch, slide it or pull its edges, and click to flip a
   tick. Erase draws false stretches, and Split cuts one in two. The slider moves the trace's end, and
   keeps what it hides.
+- **Repeat.** Switch on Repeat forever, and the last tick is followed by the loop's start, for good.
+  Drag the marker under the ruler's numbers to move the start, or give it the focus and use the arrow
+  keys, Home and End.
 - **Write.** Each part of a requirement has its own track, and a button to change, nest or remove
   it. You can also type, in words or as `G(request -> F[0,5] grant)`. Help lists the conditions and
   the keys.
@@ -24,11 +27,12 @@ only been tried in Chromium.
   light up, and the side panel follows it down to the signals. By keyboard, press Enter or move the
   playhead on that track.
 - **Compare.** Word a requirement in two ways, and have the page search for a short trace that tells
-  them apart. It tries your own traces, and random ones.
+  them apart. It tries your own traces and random ones, both ending and repeating. If the two never
+  disagree on the board but are undecided somewhere, it names those ticks.
 - **Keep examples.** Say which verdict you intend for each at tick 0, and every requirement is
   checked against them.
 
-The five sketches that you start with each show a common slip. Your work is saved in the browser,
+The six sketches that you start with each show a common slip. Your work is saved in the browser,
 and Copy link puts a whole sketch in a link. A sketch has up to 64 ticks, 8 signals, 30 examples, and
 4 requirements of 40 parts each.
 
@@ -39,6 +43,24 @@ The explained part and the folds stay with their requirements when another is re
 undone or redone. If the explained requirement goes, the whole of the one that takes its letter is
 explained, or else the last, and the playhead stays. Opening another sketch starts at the whole of A
 and tick 0, with nothing folded.
+
+The ruler stays in sight while any track is. So do the signals, if they and the ruler fit in a third of
+the window's height. A track or a field that gets the keyboard's focus is never hidden under them.
+
+### Traces that repeat
+
+- The loop starts at the last tick when it's switched on. Lengthening the trace leaves the start alone,
+  and cutting the start off moves it to the new last tick. Hidden ticks are never read.
+- Each switch, drag or key press is one step of Undo, and none moves the playhead.
+- Every part holds or fails at every tick, by its ordinary meaning on the endless run. Switching the
+  loop on never overturns a holds or a fails.
+- Highlights fall on drawn ticks, and never on the future. "First" means first in time from the tick in
+  question. The side panel names only ticks on the ruler, and says when it goes round the loop.
+- If an `until` fails though its left side never does, only its right side is highlighted.
+- The loop belongs to its trace, in examples, saved sketches and links. The same drawing with another
+  loop, or none, is another trace. A link whose loop starts outside its trace is refused.
+- The search prefers one requirement holding and the other failing on a trace that ends, then that on a
+  trace that repeats, and last a difference with undecided.
 
 ### Unfinished formulas
 
@@ -64,7 +86,7 @@ and tick 0, with nothing folded.
   contradictions, and its Help says so.
 - `within 5` counts now and the next five ticks. `within 1..5` leaves out now.
 - `until` needs its right side to happen. The left side needn't hold at that tick.
-- No trace confirms an `always`, or refutes an `eventually`.
+- No trace that ends confirms an `always`, or refutes an `eventually`.
 - If several ticks would each settle a verdict, the first is highlighted. If both sides would, the
   left is.
 - Highlights follow each part's explanation, and needn't be the fewest. `(a or b) and b` may light up
