@@ -7,6 +7,7 @@ import ./relevance {
   is_ground, is_needed_by, is_traced, prefix_rests_on, rests_on, rests_on_left, rests_on_right,
 }
 import ./signal { Span, covers }
+import ./timeline { Timeline }
 import ./verdict { Verdict }
 
 const no_ticks = Span { from: 0, to: 0 }
@@ -151,7 +152,10 @@ pub fn grounds(parts: [Part], row: Int, tick: Int) -> List<Span> {
     :prefix(operator, _) => [prefix_grounds(operator, parts[part.operand_rows[0]].track, tick)]
     :infix(operator, _, _) => {
       (left, right) = (parts[part.operand_rows[0]].track[..], parts[part.operand_rows[1]].track[..])
-      if operator == :until { return until_grounds(part.track[tick], left, right, tick) }
+      if operator == :until {
+        return until_grounds(part.track[tick], left, right, part.timeline, tick)
+      }
+
       match deciding_side(operator, left[tick], right[tick]) {
         :left => [Span.at(tick), no_ticks]
         :right => [no_ticks, Span.at(tick)]
@@ -192,10 +196,16 @@ fn witness_or_all(decisive: Verdict, track: [Verdict], span: Span) -> Span {
   if witness < min(span.to, track.size) { Span.at(witness) } else { span }
 }
 
-fn until_grounds(verdict: Verdict, left: [Verdict], right: [Verdict], from: Int) -> List<Span> {
+fn until_grounds(
+  verdict: Verdict,
+  left: [Verdict],
+  right: [Verdict],
+  timeline: Timeline,
+  from: Int,
+) -> List<Span> {
   require 0 <= from < left.size and left.size == right.size
   claim result.size == 2
-  claim if verdict == judge_infix(:until, left, right, from) {
+  claim if verdict == judge_infix(:until, left, right, timeline, from) {
     every at in 0..=left.size {
       reaches(result[0], at, left.size) == rests_on_left(:until, verdict, left, right, from, at)
         and reaches(result[1], at, left.size)

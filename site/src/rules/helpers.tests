@@ -10,6 +10,10 @@ pub fn trace_of(a: Str, b: Str = "") -> Trace {
   Trace { length: a.replace("|", "").size, signals }
 }
 
+pub fn repeating(start: Int, a: Str, b: Str = "") -> Trace {
+  Trace { ..trace_of(a, b), loop_start: start }
+}
+
 pub fn marks(track: [Verdict]) -> Text { track.map(verdict => verdict.mark).join("") }
 
 // A formula over a and b, with up to `depth` operators inside one another.
@@ -41,4 +45,11 @@ pub fn random_trace(edit rng: random.Rng) -> Trace {
   }
 
   trace_of(a, b)
+}
+
+// It may have hidden ticks, which nothing should read.
+pub fn random_repeating_trace(edit rng: random.Rng) -> Trace {
+  drawn = random_trace(edit rng)
+  length = if rng.below(2) == 0 { drawn.length } else { 1 + rng.below(drawn.length) }
+  Trace { ..drawn, length, loop_start: rng.below(length) }
 }

@@ -1,8 +1,9 @@
 // Works out a formula's track from the tracks of its parts.
 import ./formula { Formula, Infix, Prefix }
 import ./meaning { is_exact, is_track_of }
+import ./timeline { Timeline, horizon_of }
 import ./trace { Trace }
-import ./verdict { Verdict, both, either, opposite, verdict_at, verdict_of }
+import ./verdict { Verdict, both, either, opposite, verdict_at, verdict_of, verdict_then }
 
 // Returns the formula's verdict at each tick of the trace.
 pub fn judge(formula: Formula, trace: Trace) -> List<Verdict> {
@@ -10,86 +11,107 @@ pub fn judge(formula: Formula, trace: Trace) -> List<Verdict> {
   claim never panics except ["deep recursion"]
   claim terminates
 
+  timeline = trace.timeline()
   match formula {
     :signal(name) => List.filled_by(trace.length, tick => verdict_of(trace.value(name, tick)))
     :prefix(operator, operand) => {
       track = judge(operand, trace)
-      List.filled_by(trace.length, tick => judge_prefix(operator, track, tick))
+      List.filled_by(trace.length, tick => judge_prefix(operator, track, timeline, tick))
     }
-    :infix(operator, left, right) => {
-      (left_track, right_track) = (judge(left, trace), judge(right, trace))
+    :infix(operator, p, q) => {
+      (left, right) = (judge(p, trace), judge(q, trace))
       prove every tick in 0..trace.length {
-        is_exact(judge_infix(operator, left_track, right_track, tick), formula, trace, tick)
+        is_exact(judge_infix(operator, left, right, timeline, tick), formula, trace, tick)
       }
 
-      List.filled_by(trace.length, tick => judge_infix(operator, left_track, right_track, tick))
+      List.filled_by(trace.length, tick => judge_infix(operator, left, right, timeline, tick))
     }
   }
 }
 
-// All the ticks past the end are alike, so the first of them stands for the rest.
-pub fn judge_prefix(operator: Prefix, track: [Verdict], tick: Int) -> Verdict {
-  require 0 <= tick < track.size
+pub fn judge_prefix(operator: Prefix, track: [Verdict], timeline: Timeline, tick: Int) -> Verdict {
+  require 0 <= tick < track.size and track.size == timeline.length
   claim never panics
   claim terminates
 
   match operator {
     :negation => opposite(track[tick])
-    :next => verdict_at(track, tick + 1)
-    :always => seek(:failed, track, tick, track.size)
-    :eventually => seek(:holds, track, tick, track.size)
-    :within(interval) => seek(:holds, track, tick + interval.first, tick + interval.last)
-    :throughout(interval) => seek(:failed, track, tick + interval.first, tick + interval.last)
+    :next => verdict_at(track, timeline, tick + 1)
+    :always => seek(:failed, track, timeline, tick, timeline.horizon(tick) - 1)
+    :eventually => seek(:holds, track, timeline, tick, timeline.horizon(tick) - 1)
+    :within(i) => seek(:holds, track, timeline, tick + i.first, tick + i.last)
+    :throughout(i) => seek(:failed, track, timeline, tick + i.first, tick + i.last)
   }
 }
 
-// One tick from `first` to `last` with the `decisive` verdict settles the matter. To settle it the
-// other way, every one of those ticks has to be decided.
-fn seek(decisive: Verdict, track: [Verdict], first: Int, last: Int) -> Verdict {
-  require decisive != :undecided and 0 <= first <= last
-  claim (result == decisive) == any t in first..=last { t < track.size and track[t] == decisive }
+// One time from `first` to `last` with the `decisive` verdict settles the matter. To settle it the
+// other way, every one of those times has to be decided.
+fn seek(
+  decisive: Verdict,
+  track: [Verdict],
+  timeline: Timeline,
+  first: Size,
+  last: Size,
+) -> Verdict {
+  require decisive != :undecided and first <= last
+  claim (result == decisive)
+    == any t in first..=last { verdict_then(track, timeline, t) == decisive }
   claim (result == opposite(decisive))
-    == (last < track.size and every t in first..=last { track[t] == opposite(decisive) })
+    == every t in first..=last { verdict_then(track, timeline, t) == opposite(decisive) }
 
-  var is_open = last >= track.size
-  for tick in first..min(last + 1, track.size) {
-    if track[tick] == decisive { return decisive }
-    if track[tick] == :undecided { is_open = true }
+  var is_open = false
+  for time in first..min(last + 1, timeline.horizon(first)) {
+    verdict = verdict_at(track, timeline, time)
+    if verdict == decisive { return decisive }
+    if verdict == :undecided { is_open = true }
   }
 
   if is_open { :undecided } else { opposite(decisive) }
 }
 
-pub fn judge_infix(operator: Infix, left: [Verdict], right: [Verdict], tick: Int) -> Verdict {
+pub fn judge_infix(
+  operator: Infix,
+  left: [Verdict],
+  right: [Verdict],
+  timeline: Timeline,
+  tick: Int,
+) -> Verdict {
   (p, q) = (left[tick], right[tick])
   match operator {
     :both => both(p, q)
     :either => either(p, q)
     :implies => either(opposite(p), q)
     :iff => either(both(p, q), both(opposite(p), opposite(q)))
-    :until => judge_until(left, right, tick)
+    :until => judge_until(left, right, timeline, tick)
   }
 }
 
-fn judge_until(left: [Verdict], right: [Verdict], start: Int) -> Verdict {
-  require left.size == right.size and 0 <= start
-  claim (result == :holds) == any goal in start..left.size {
-    right[goal] == :holds and every t in start..goal { left[t] == :holds }
+fn judge_until(left: [Verdict], right: [Verdict], timeline: Timeline, start: Int) -> Verdict {
+  require 0 <= start < timeline.length
+
+  spec end = horizon_of(timeline, start)
+  claim (result == :holds) == any goal in start..end {
+    verdict_then(right, timeline, goal) == :holds
+      and every t in start..goal { verdict_then(left, timeline, t) == :holds }
   }
 
-  claim (result == :failed) == any stop in start..left.size {
-    left[stop] == :failed and every t in start..=stop { right[t] == :failed }
+  claim (result == :failed)
+    == ((every t in start..end { verdict_then(right, timeline, t) == :failed })
+      or any stop in start..end {
+        verdict_then(left, timeline, stop) == :failed
+          and every t in start..=stop { verdict_then(right, timeline, t) == :failed }
+      })
+
+  horizon = timeline.horizon(start)
+  for time in start..horizon {
+    if verdict_at(right, timeline, time) == :holds { return :holds }
+    if verdict_at(left, timeline, time) != :holds { break }
   }
 
-  for tick in start..left.size {
-    if right[tick] == :holds { return :holds }
-    if left[tick] != :holds { break }
+  for time in start..horizon {
+    if verdict_at(right, timeline, time) != :failed { return :undecided }
+    if verdict_at(left, timeline, time) == :failed { break }
   }
 
-  for tick in start..left.size {
-    if right[tick] != :failed { break }
-    if left[tick] == :failed { return :failed }
-  }
-
-  :undecided
+  :failed
 }

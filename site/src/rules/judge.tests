@@ -1,5 +1,6 @@
 import ./formula { Interval, max_delay }
-import ./helpers { marks, trace_of }
+import ./helpers { marks, repeating, trace_of }
+import ./parser { parse }
 import ./signal { Signal, max_ticks }
 import ./trace { max_signals }
 
@@ -55,4 +56,25 @@ test "each signal of a full trace is judged by its own row" {
 
 test "a signal that the trace doesn't have is undecided" {
   expect marks(judge(:signal("c"), trace_of("#.", ".#"))) == "??"
+}
+
+fn on_loop(text: Str, start: Int, left: Str, right: Str) -> Text {
+  marks(judge(parse(text), repeating(start, left, right)))
+}
+
+test on_loop {
+  "next a", 1, ".#.", ""               => "✓✕✓"
+  "next a", 2, ".#.", ""               => "✓✕✕"
+  "always a", 2, "#.##", ""            => "✕✕✓✓"
+  "always a", 1, "#.##", ""            => "✕✕✕✕"
+  "eventually a", 2, ".#..", ""        => "✓✓✕✕"
+  "eventually a", 1, ".#..", ""        => "✓✓✓✓"
+  "within 1..2 a", 1, ".#...", ""      => "✓✕✕✓✓"
+  "throughout 2 a", 1, ".#.##", ""     => "✕✕✕✓✕"
+  "within 999..999 a", 1, "..#.", ""   => "✕✕✓✕"
+  "throughout 3..999 a", 3, "#..#", "" => "✓✓✓✓"
+  "a until b", 0, "..##", "#..."       => "✓✕✓✓"
+  "a until b", 1, "####", "#..."       => "✓✕✕✕"
+  "always eventually a", 1, "..#", ""  => "✓✓✓"
+  "eventually always a", 1, "..#", ""  => "✕✕✕"
 }

@@ -1,5 +1,6 @@
 // What a verdict means. None of this runs. It's the definition that judge.stet is proved to meet.
 import ./formula { Formula }
+import ./timeline { horizon_of, tick_of }
 import ./trace { Trace }
 import ./verdict { Verdict }
 
@@ -23,16 +24,19 @@ pub spec fn is_drawn(trace: Trace, name: Str, tick: Int, value: Bool) -> Bool {
   }
 }
 
-// Whether what the trace has seen is enough to show that the formula is true at `tick`.
-pub spec fn is_confirmed(formula: Formula, trace: Trace, tick: Int) -> Bool {
-  claim if result { tick < trace.length }
+// Whether what the trace has seen is enough to show that the formula is true at `time`. Nothing is
+// confirmed or refuted past a trace's end, so only a trace that repeats confirms an `always`.
+pub spec fn is_confirmed(formula: Formula, trace: Trace, time: Int) -> Bool {
+  claim if result { time < trace.length or trace.timeline().repeats() }
 
+  tick = tick_of(trace.timeline(), time)
+  horizon = horizon_of(trace.timeline(), tick)
   match formula {
     :signal(name) => is_drawn(trace, name, tick, true)
     :prefix(:negation, p) => is_refuted(p, trace, tick)
     :prefix(:next, p) => is_confirmed(p, trace, tick + 1)
-    :prefix(:always, _) => false
-    :prefix(:eventually, p) => any t in tick..trace.length { is_confirmed(p, trace, t) }
+    :prefix(:always, p) => every t in tick..horizon { is_confirmed(p, trace, t) }
+    :prefix(:eventually, p) => any t in tick..horizon { is_confirmed(p, trace, t) }
     :prefix(:within(i), p) => any t in tick + i.first..=tick + i.last { is_confirmed(p, trace, t) }
     :prefix(:throughout(i), p) => every t in tick + i.first..=tick + i.last {
       is_confirmed(p, trace, t)
@@ -42,22 +46,24 @@ pub spec fn is_confirmed(formula: Formula, trace: Trace, tick: Int) -> Bool {
     :infix(:implies, p, q) => is_refuted(p, trace, tick) or is_confirmed(q, trace, tick)
     :infix(:iff, p, q) => (is_confirmed(p, trace, tick) and is_confirmed(q, trace, tick))
       or (is_refuted(p, trace, tick) and is_refuted(q, trace, tick))
-    :infix(:until, p, q) => any goal in tick..trace.length {
+    :infix(:until, p, q) => any goal in tick..horizon {
       is_confirmed(q, trace, goal) and every t in tick..goal { is_confirmed(p, trace, t) }
     }
   }
 }
 
-// Whether what the trace has seen is enough to show that the formula is false at `tick`.
-pub spec fn is_refuted(formula: Formula, trace: Trace, tick: Int) -> Bool {
-  claim if result { tick < trace.length }
+// Whether what the trace has seen is enough to show that the formula is false at `time`.
+pub spec fn is_refuted(formula: Formula, trace: Trace, time: Int) -> Bool {
+  claim if result { time < trace.length or trace.timeline().repeats() }
 
+  tick = tick_of(trace.timeline(), time)
+  horizon = horizon_of(trace.timeline(), tick)
   match formula {
     :signal(name) => is_drawn(trace, name, tick, false)
     :prefix(:negation, p) => is_confirmed(p, trace, tick)
     :prefix(:next, p) => is_refuted(p, trace, tick + 1)
-    :prefix(:always, p) => any t in tick..trace.length { is_refuted(p, trace, t) }
-    :prefix(:eventually, _) => false
+    :prefix(:always, p) => any t in tick..horizon { is_refuted(p, trace, t) }
+    :prefix(:eventually, p) => every t in tick..horizon { is_refuted(p, trace, t) }
     :prefix(:within(i), p) => every t in tick + i.first..=tick + i.last { is_refuted(p, trace, t) }
     :prefix(:throughout(i), p) => any t in tick + i.first..=tick + i.last {
       is_refuted(p, trace, t)
@@ -67,9 +73,10 @@ pub spec fn is_refuted(formula: Formula, trace: Trace, tick: Int) -> Bool {
     :infix(:implies, p, q) => is_confirmed(p, trace, tick) and is_refuted(q, trace, tick)
     :infix(:iff, p, q) => (is_confirmed(p, trace, tick) and is_refuted(q, trace, tick))
       or (is_refuted(p, trace, tick) and is_confirmed(q, trace, tick))
-    :infix(:until, p, q) => any stop in tick..trace.length {
-      is_refuted(p, trace, stop) and every t in tick..=stop { is_refuted(q, trace, t) }
-    }
+    :infix(:until, p, q) => (every t in tick..horizon { is_refuted(q, trace, t) })
+      or any stop in tick..horizon {
+        is_refuted(p, trace, stop) and every t in tick..=stop { is_refuted(q, trace, t) }
+      }
   }
 }
 

@@ -3,17 +3,25 @@ import ./formula { Formula }
 import ./judge { judge }
 import ./meaning { is_track_of }
 import ./signal { Span, covers, cut_into_spans, tiles }
+import ./timeline { Timeline }
 import ./trace { Trace }
 import ./verdict { Verdict }
 
 // `path` says which operand to take at each step down from the whole formula.
-pub data Part { path: List<Int>, formula: Formula, track: List<Verdict>, operand_rows: List<Int> }
+pub data Part {
+  path: List<Int>,
+  formula: Formula,
+  track: List<Verdict>,
+  timeline: Timeline,
+  operand_rows: List<Int>,
+}
 
 // Whether the part in `row` has its exact track, and leads to rows below it that hold its operands.
 pub spec fn is_laid_out(parts: [Part], row: Int, trace: Trace) -> Bool {
   part = parts.get(row) else return false
   rows = part.operand_rows
   is_track_of(part.track, part.formula, trace)
+    and part.timeline == trace.timeline()
     and (every below in rows { row < below < parts.size })
     and match part.formula {
       :signal(_) => rows.size == 0
@@ -48,7 +56,8 @@ fn add_parts(edit parts: List<Part>, path: [Int], formula: Formula, trace: Trace
   claim every added in start..parts.size { is_laid_out(parts, added, trace) }
 
   row = parts.size
-  parts.push(Part { path, formula, track: judge(formula, trace), operand_rows: [] })
+  track = judge(formula, trace)
+  parts.push(Part { path, formula, track, timeline: trace.timeline(), operand_rows: [] })
   for side, operand in formula.operands() {
     parts[row].operand_rows.push(parts.size)
     add_parts(edit parts, path + [side], operand, trace)

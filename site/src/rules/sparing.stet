@@ -3,38 +3,43 @@
 import ./formula { Infix, Prefix }
 import ./judge { judge_infix, judge_prefix }
 import ./relevance { prefix_rests_on, rests_on_left, rests_on_right }
+import ./timeline { Timeline }
 import ./verdict { Verdict, verdict_at }
 
 pub proof fn a_prefix_spares_no_tick(
   operator: Prefix,
   track: [Verdict],
+  timeline: Timeline,
   tick: Int,
   known: [Verdict],
   spared: Int,
 ) {
-  require 0 <= tick < track.size and known.size == track.size and 0 <= spared <= track.size
-  require judge_prefix(operator, track, tick) != :undecided
+  require 0 <= tick < track.size and known.size == track.size and track.size == timeline.length
+  require 0 <= spared <= track.size
+  require judge_prefix(operator, track, timeline, tick) != :undecided
   require every at, it in known {
     it == :undecided or (it == track[at] and prefix_rests_on(operator, track, tick, at))
   }
 
-  require prefix_rests_on(operator, track, tick, spared) and verdict_at(known, spared) == :undecided
-  claim judge_prefix(operator, known, tick) == :undecided
+  require prefix_rests_on(operator, track, tick, spared)
+    and verdict_at(known, timeline, spared) == :undecided
+  claim judge_prefix(operator, known, timeline, tick) == :undecided
 }
 
 pub proof fn an_infix_spares_no_tick(
   operator: Infix,
   left: [Verdict],
   right: [Verdict],
+  timeline: Timeline,
   tick: Int,
   known_left: [Verdict],
   known_right: [Verdict],
   spared: Int,
 ) {
   require right.size == left.size and known_left.size == left.size and known_right.size == left.size
-  require 0 <= tick < left.size and 0 <= spared <= left.size
+  require left.size == timeline.length and 0 <= tick < left.size and 0 <= spared <= left.size
 
-  spec verdict = judge_infix(operator, left, right, tick)
+  spec verdict = judge_infix(operator, left, right, timeline, tick)
 
   require verdict != :undecided
   require every at, it in known_left {
@@ -47,9 +52,9 @@ pub proof fn an_infix_spares_no_tick(
   }
 
   require (rests_on_left(operator, verdict, left, right, tick, spared)
-      and verdict_at(known_left, spared) == :undecided)
+      and verdict_at(known_left, timeline, spared) == :undecided)
     or (rests_on_right(operator, verdict, left, right, tick, spared)
-      and verdict_at(known_right, spared) == :undecided)
+      and verdict_at(known_right, timeline, spared) == :undecided)
 
-  claim judge_infix(operator, known_left, known_right, tick) == :undecided
+  claim judge_infix(operator, known_left, known_right, timeline, tick) == :undecided
 }

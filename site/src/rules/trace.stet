@@ -1,5 +1,7 @@
-// A trace is what has been seen of some signals, from tick 0 to its end.
-import ./signal { Signal, max_ticks }
+// A trace is what has been seen of some signals, from tick 0 to its end. If it has a loop, its last
+// tick is followed by the loop's start, forever.
+import ./signal { Signal, Tick, max_ticks }
+import ./timeline { Timeline }
 
 pub const max_signals = 8
 
@@ -7,7 +9,22 @@ pub type Length = Int where 1 <= it <= max_ticks
 
 // The signals keep what was drawn past `length`, so a trace can be shortened and lengthened again
 // with nothing lost. No verdict reads those ticks.
-pub data Trace { length: Length, signals: List<Signal> }
+pub data Trace { length: Length, signals: List<Signal>, loop_start: Tick? = none }
+  where (loop_start else 0) < length
+
+pub fn Trace.timeline(self) -> Timeline { Timeline { length: @length, loop_start: @loop_start } }
+
+// A loop's start that's cut off moves to the new last tick.
+pub fn Trace.with_length(self, length: Length) -> Trace {
+  claim result.length == length and result.signals == @signals
+  claim if (@loop_start else 0) < length {
+    result.loop_start == @loop_start
+  } else {
+    result.loop_start == some(length - 1)
+  }
+
+  Trace { length, signals: @signals, loop_start: @loop_start.map(start => min(start, length - 1)) }
+}
 
 pub fn Trace.find(self, name: Str) -> Int? { @signals.find_where(signal => signal.name == name) }
 
@@ -40,7 +57,7 @@ pub fn Trace.with_split_toggled(self, row: Int, edge: Int) -> Trace {
 }
 
 pub spec fn Trace.has_values_of(self, other: Trace) -> Bool {
-  @length == other.length
+  @timeline() == other.timeline()
     and @signals.size == other.signals.size
     and every row, signal in @signals {
       signal.name == other.signals[row].name and signal.values == other.signals[row].values

@@ -1,4 +1,5 @@
 // A verdict is what a trace shows about a formula at one tick.
+import ./timeline { Timeline, tick_of }
 
 pub table Verdict | word: Str   | verb: Str      | mark: Str {
   holds           | "holds"     | "holds"        | "✓"
@@ -32,7 +33,13 @@ pub table either(left: Verdict, right: Verdict) -> Verdict {
   _       | _       => :undecided
 }
 
-// A track has a verdict for each tick of the trace. After those, nothing is decided.
-pub fn verdict_at(track: [Verdict], tick: Int) -> Verdict {
-  if tick < track.size { track[tick] } else { :undecided }
+// A track has a verdict for each tick of the trace. Past a trace's end, nothing is decided.
+pub fn verdict_at(track: [Verdict], timeline: Timeline, time: Size) -> Verdict {
+  claim result == verdict_then(track, timeline, time)
+
+  track.get(timeline.tick_at(time)) else :undecided
+}
+
+pub spec fn verdict_then(track: [Verdict], timeline: Timeline, time: Int) -> Verdict {
+  track.get(tick_of(timeline, time)) else :undecided
 }
