@@ -4,11 +4,12 @@ import ./formula { Formula, Infix, Interval, Prefix }
 import ./judge { judge_infix }
 import ./parts { Part, are_judged, marked_spans }
 import ./relevance {
-  is_ground, is_needed_by, is_traced, prefix_rests_on, rests_on, rests_on_left, rests_on_right,
+  is_ground, is_needed_by, is_traced, is_absent, prefix_rests_on, rests_on, rests_on_left,
+  rests_on_right,
 }
 import ./signal { Span, covers }
-import ./timeline { Timeline }
-import ./verdict { Verdict }
+import ./timeline { Timeline, tick_of }
+import ./verdict { Verdict, verdict_at, verdict_then }
 
 const no_ticks = Span { from: 0, to: 0 }
 
@@ -94,18 +95,22 @@ fn mark_grounds(edit marks: List<Bool>, parts: [Part], row: Int, asked: [Bool], 
   }
 
   for tick, is_asked in asked {
-    if is_asked { mark_span(edit marks, grounds(parts, row, tick)[side]) }
+    if is_asked {
+      mark_span(edit marks, parts[row].timeline, grounds(parts, row, tick)[side])
+    }
   }
 }
 
-fn mark_span(edit marks: List<Bool>, span: Span) {
+// Marks the ticks that these times fall on.
+fn mark_span(edit marks: List<Bool>, timeline: Timeline, times: Span) {
   claim marks.size == (old marks).size
   claim every at, mark in marks {
-    mark == ((old marks)[at] or reaches(span, at, marks.size - 1))
+    mark == ((old marks)[at] or any time in times.from..times.to { tick_of(timeline, time) == at })
   }
 
-  if span.from >= span.to { return }
-  for at in min(span.from, marks.size - 1)..min(span.to, marks.size) { marks[at] = true }
+  for time in times.from..min(times.to, timeline.horizon(times.from)) {
+    marks[timeline.tick_at(time)] = true
+  }
 }
 
 pub fn Evidence.on_row(self, row: Int) -> List<Span> {
@@ -135,13 +140,11 @@ pub fn Evidence.on_signal(self, parts: [Part], name: Str) -> List<Span> {
   marked_spans(marks)
 }
 
-// For each operand of a part, returns the ticks that the part's verdict at `tick` rests on.
+// For each operand of a part, returns the times that the part's verdict at `tick` rests on.
 pub fn grounds(parts: [Part], row: Int, tick: Int) -> List<Span> {
   claim if are_judged(parts) {
     result.size == parts[row].operand_rows.size and every side, span in result {
-      every at in 0..=parts[row].track.size {
-        reaches(span, at, parts[row].track.size) == rests_on(parts, row, tick, side, at)
-      }
+      every time: Int { span.has(time) == rests_on(parts, row, tick, side, time) }
     }
   }
 
@@ -149,7 +152,9 @@ pub fn grounds(parts: [Part], row: Int, tick: Int) -> List<Span> {
   if tick >= part.track.size { return part.operand_rows.map(_ => Span.at(tick)) }
   match part.formula {
     :signal(_) => []
-    :prefix(operator, _) => [prefix_grounds(operator, parts[part.operand_rows[0]].track, tick)]
+    :prefix(operator, _) => [
+      prefix_grounds(operator, parts[part.operand_rows[0]].track, part.timeline, tick),
+    ]
     :infix(operator, _, _) => {
       (left, right) = (parts[part.operand_rows[0]].track[..], parts[part.operand_rows[1]].track[..])
       if operator == :until {
@@ -165,35 +170,30 @@ pub fn grounds(parts: [Part], row: Int, tick: Int) -> List<Span> {
   }
 }
 
-// Whether the span has the tick `at`, where `end` stands for all the ticks from there on.
-spec fn reaches(span: Span, at: Int, end: Int) -> Bool {
-  span.from < span.to and min(span.from, end) <= at < span.to
-}
-
 pub fn window(interval: Interval, tick: Int) -> Span {
   Span { from: tick + interval.first, to: tick + interval.last + 1 }
 }
 
-fn prefix_grounds(operator: Prefix, track: [Verdict], tick: Int) -> Span {
-  require 0 <= tick < track.size
-  claim every at in 0..=track.size {
-    reaches(result, at, track.size) == prefix_rests_on(operator, track, tick, at)
+fn prefix_grounds(operator: Prefix, track: [Verdict], timeline: Timeline, tick: Int) -> Span {
+  require 0 <= tick < timeline.length
+  claim every time: Int {
+    result.has(time) == prefix_rests_on(operator, track, timeline, tick, time)
   }
 
-  onward = Span { from: tick, to: track.size + 1 }
+  onward = Span { from: tick, to: timeline.horizon(tick) }
   match operator {
     :negation => Span.at(tick)
     :next => Span.at(tick + 1)
-    :always => witness_or_all(:failed, track, onward)
-    :eventually => witness_or_all(:holds, track, onward)
-    :within(interval) => witness_or_all(:holds, track, window(interval, tick))
-    :throughout(interval) => witness_or_all(:failed, track, window(interval, tick))
+    :always => witness_or_all(:failed, track, timeline, onward)
+    :eventually => witness_or_all(:holds, track, timeline, onward)
+    :within(interval) => witness_or_all(:holds, track, timeline, window(interval, tick))
+    :throughout(interval) => witness_or_all(:failed, track, timeline, window(interval, tick))
   }
 }
 
-fn witness_or_all(decisive: Verdict, track: [Verdict], span: Span) -> Span {
-  witness = next_tick_with(decisive, track, span.from)
-  if witness < min(span.to, track.size) { Span.at(witness) } else { span }
+fn witness_or_all(decisive: Verdict, track: [Verdict], timeline: Timeline, times: Span) -> Span {
+  witness = first_time_with(decisive, track, timeline, times)
+  if witness < times.to { Span.at(witness) } else { times }
 }
 
 fn until_grounds(
@@ -203,40 +203,42 @@ fn until_grounds(
   timeline: Timeline,
   from: Int,
 ) -> List<Span> {
-  require 0 <= from < left.size and left.size == right.size
+  require 0 <= from < left.size and left.size == right.size and left.size == timeline.length
   claim result.size == 2
   claim if verdict == judge_infix(:until, left, right, timeline, from) {
-    every at in 0..=left.size {
-      reaches(result[0], at, left.size) == rests_on_left(:until, verdict, left, right, from, at)
-        and reaches(result[1], at, left.size)
-          == rests_on_right(:until, verdict, left, right, from, at)
+    every time: Int {
+      result[0].has(time) == rests_on_left(:until, verdict, left, right, timeline, from, time)
+        and result[1].has(time)
+          == rests_on_right(:until, verdict, left, right, timeline, from, time)
     }
   }
 
-  (goal, stop) = (next_tick_with(:holds, right, from), next_tick_with(:failed, left, from))
-
-  // The left side needn't hold at the goal. With no goal in sight, it's needed past the end.
-  last_needed = if goal < right.size { goal - 1 } else { goal }
+  onward = Span { from, to: timeline.horizon(from) }
+  goal = first_time_with(:holds, right, timeline, onward)
+  stop = first_time_with(:failed, left, timeline, onward)
   match verdict {
     :holds => [Span { from, to: goal }, Span.at(goal)]
-    :failed => [Span.at(stop), Span { from, to: stop + 1 }]
+    :failed if stop + 1 < onward.to => [Span.at(stop), Span { from, to: stop + 1 }]
+    :failed => [no_ticks, onward]
+    // The left side needn't hold at the goal.
     :undecided => [
-      Span { from, to: min(last_needed, stop) + 1 },
-      Span { from, to: min(goal, stop) + 1 },
+      Span { from, to: min(goal, stop + 1) },
+      Span { from, to: min(min(goal, stop) + 1, onward.to) },
     ]
   }
 }
 
-// Returns the track's size if there's no such tick.
-pub fn next_tick_with(verdict: Verdict, track: [Verdict], from: Int) -> Int {
-  claim result == track.size or (from <= result and track.get(result) == verdict)
-  claim every tick in from..result { track.get(tick) != verdict }
+// Returns the end of the span if there's no such time in it.
+fn first_time_with(verdict: Verdict, track: [Verdict], timeline: Timeline, times: Span) -> Int {
+  claim result == times.to
+    or (times.has(result) and verdict_then(track, timeline, result) == verdict)
+  claim is_absent(verdict, track, timeline, times.from, result)
 
-  for tick in from..track.size {
-    if track[tick] == verdict { return tick }
+  for time in times.from..min(times.to, timeline.horizon(times.from)) {
+    if verdict_at(track, timeline, time) == verdict { return time }
   }
 
-  track.size
+  times.to
 }
 
 pub type Side = left | right | neither

@@ -1,5 +1,5 @@
 import random
-import ./helpers { random_formula, random_trace, trace_of }
+import ./helpers { random_formula, random_repeating_trace, random_trace, repeating, trace_of }
 import ./judge { judge }
 import ./parser { parse }
 import ./parts { parts_of }
@@ -54,9 +54,38 @@ test "an undecided until doesn't rest on its left side at the goal, where that n
   expect shown("(a or next next a) until b", "..", ".#") == ["tick 0, tick 2", "ticks 0–1"]
 }
 
+// The same for the verdict at `tick`, on a trace that repeats from `start`.
+fn shown_on_loop(text: Str, start: Int, a: Str, b: Str, tick: Int) -> List<Text> {
+  parts = parts_of(parse(text), repeating(start, a, b))
+  evidence = Evidence(parts, 0, tick)
+  ["a", "b"].map(name => evidence.on_signal(parts, name).map(span => span.text()).join(", "))
+}
+
+test "on a loop, the witness is the first in time, and a window falls on drawn ticks" {
+  expect shown_on_loop("next a", 1, "....", "", 3) == ["tick 1", ""]
+  expect shown_on_loop("eventually a", 0, ".#.#.", "", 2) == ["tick 3", ""]
+  expect shown_on_loop("eventually a", 1, "#.##.", "", 4) == ["tick 2", ""]
+  expect shown_on_loop("always a", 2, "#####", "", 3) == ["ticks 2–4", ""]
+  expect shown_on_loop("within 2 a", 1, ".....", "", 3) == ["tick 1, ticks 3–4", ""]
+  expect shown_on_loop("within 998..999 a", 1, ".....", "", 0) == ["ticks 2–3", ""]
+  expect shown_on_loop("within 997..999 a", 0, "##..", "", 2) == ["tick 0", ""]
+}
+
+test "until is explained round the loop" {
+  expect shown_on_loop("a until b", 1, "#####", "..#..", 4) == ["tick 1, tick 4", "tick 2"]
+  expect shown_on_loop("a until b", 1, "#.###", "..#..", 4) == ["tick 1", "tick 1, tick 4"]
+  expect shown_on_loop("a until b", 1, "##.##", "#....", 1) == ["tick 2", "ticks 1–2"]
+}
+
+test "an until whose right side is seen to fail at every tick to come doesn't need its left" {
+  expect shown_on_loop("a until b", 1, ".###", "#...", 2) == ["", "ticks 1–3"]
+  expect shown_on_loop("a until b", 1, "#.##", "#...", 2) == ["", "ticks 1–3"]
+}
+
 test "redrawing anything but the evidence leaves the verdict as it was" (seed: u64) {
   var rng = random.new(seed)
-  (formula, trace) = (random_formula(edit rng, 4), random_trace(edit rng))
+  formula = random_formula(edit rng, 4)
+  trace = if each(false, true) { random_repeating_trace(edit rng) } else { random_trace(edit rng) }
   parts = parts_of(formula, trace)
   row = if rng.below(2) == 0 { 0 } else { rng.below(parts.size) }
   for tick, verdict in parts[row].track {

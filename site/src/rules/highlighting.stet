@@ -4,11 +4,15 @@ import ./formula { Formula, Infix, Prefix }
 import ./judge { judge }
 import ./meaning { agree, is_drawn, is_exact, is_track_of }
 import ./parts { Part, are_laid_out, is_laid_out }
-import ./relevance { is_absent, is_first, prefix_rests_on, rests_on, rests_on_left, rests_on_right }
+import ./relevance {
+  is_absent, is_first, prefix_rests_on, rests_on, rests_on_left, rests_on_right, rests_on_tick,
+}
+import ./timeline { Timeline, horizon_of, tick_of }
 import ./trace { Trace }
-import ./verdict { Verdict }
+import ./verdict { Verdict, verdict_then }
 
-// However the signals are redrawn outside their highlights, the verdict stays the same.
+// However the signals are redrawn outside their highlights, with the length and the loop left
+// alone, the verdict stays the same.
 pub proof fn highlights_are_enough(
   parts: [Part],
   trace: Trace,
@@ -16,7 +20,7 @@ pub proof fn highlights_are_enough(
   tick: Int,
   redrawn: Trace,
 ) {
-  require are_laid_out(parts, trace) and redrawn.length == trace.length
+  require are_laid_out(parts, trace) and redrawn.timeline() == trace.timeline()
   require 0 <= row < parts.size and 0 <= tick < trace.length
   claim if Evidence(parts, row, tick) returns evidence {
     if keeps_highlights(redrawn, trace, parts, evidence) {
@@ -52,7 +56,7 @@ spec fn is_closed(evidence: Evidence, parts: [Part], length: Int) -> Bool {
     every tick in 0..length {
       every side, below in part.operand_rows {
         every at in 0..length {
-          if evidence.has(row, tick) and rests_on(parts, row, tick, side, at) {
+          if evidence.has(row, tick) and rests_on_tick(parts, row, tick, side, at) {
             evidence.has(below, at)
           }
         }
@@ -70,7 +74,7 @@ proof fn marked_verdicts_stay(
   row: Int,
   tick: Int,
 ) {
-  require are_laid_out(parts, a) and a.length == b.length
+  require are_laid_out(parts, a) and a.timeline() == b.timeline()
   require is_closed(evidence, parts, a.length) and keeps_highlights(b, a, parts, evidence)
   require 0 <= row < parts.size and 0 <= tick < a.length and evidence.has(row, tick)
   claim agree(parts[row].formula, a, b, tick)
@@ -83,7 +87,9 @@ proof fn marked_verdicts_stay(
     :prefix(operator, p) => {
       below = part.operand_rows[0]
       prove every at in 0..a.length {
-        if prefix_rests_on(operator, parts[below].track, tick, at) { agree(p, a, b, at) }
+        if prefix_rests_on(operator, parts[below].track, a.timeline(), tick, at) {
+          agree(p, a, b, at)
+        }
       } by {
         prove rests_on(parts, row, tick, 0, at)
         marked_verdicts_stay(parts, evidence, a, b, below, at)
@@ -95,13 +101,17 @@ proof fn marked_verdicts_stay(
       (first, second) = (part.operand_rows[0], part.operand_rows[1])
       (verdict, left, right) = (part.track[tick], parts[first].track, parts[second].track)
       prove every at in 0..a.length {
-        if rests_on_left(operator, verdict, left, right, tick, at) { agree(p, a, b, at) }
+        if rests_on_left(operator, verdict, left, right, a.timeline(), tick, at) {
+          agree(p, a, b, at)
+        }
       } by {
         marked_verdicts_stay(parts, evidence, a, b, first, at)
       }
 
       prove every at in 0..a.length {
-        if rests_on_right(operator, verdict, left, right, tick, at) { agree(q, a, b, at) }
+        if rests_on_right(operator, verdict, left, right, a.timeline(), tick, at) {
+          agree(q, a, b, at)
+        }
       } by {
         marked_verdicts_stay(parts, evidence, a, b, second, at)
       }
@@ -119,16 +129,16 @@ proof fn prefix_stays(
   b: Trace,
   tick: Int,
 ) {
-  require is_track_of(track, p, a) and a.length == b.length and 0 <= tick < a.length
+  require is_track_of(track, p, a) and a.timeline() == b.timeline() and 0 <= tick < a.length
   require every at in 0..a.length {
-    if prefix_rests_on(operator, track, tick, at) { agree(p, a, b, at) }
+    if prefix_rests_on(operator, track, a.timeline(), tick, at) { agree(p, a, b, at) }
   }
 
   claim agree(:prefix(operator, p), a, b, tick)
 
   spec from = if operator is (:within(i) | :throughout(i)) { tick + i.first } else { tick }
-  has_a_first(:holds, track, from)
-  has_a_first(:failed, track, from)
+  has_a_first(:holds, track, a.timeline(), from, horizon_of(a.timeline(), from))
+  has_a_first(:failed, track, a.timeline(), from, horizon_of(a.timeline(), from))
   prove agree(:prefix(operator, p), a, b, tick) by { cases operator }
 }
 
@@ -144,31 +154,32 @@ proof fn infix_stays(
   tick: Int,
 ) {
   require is_track_of(left, p, a) and is_track_of(right, q, a)
-  require a.length == b.length and 0 <= tick < a.length
+  require a.timeline() == b.timeline() and 0 <= tick < a.length
   require is_exact(verdict, :infix(operator, p, q), a, tick)
   require every at in 0..a.length {
-    if rests_on_left(operator, verdict, left, right, tick, at) { agree(p, a, b, at) }
+    if rests_on_left(operator, verdict, left, right, a.timeline(), tick, at) { agree(p, a, b, at) }
   }
 
   require every at in 0..a.length {
-    if rests_on_right(operator, verdict, left, right, tick, at) { agree(q, a, b, at) }
+    if rests_on_right(operator, verdict, left, right, a.timeline(), tick, at) { agree(q, a, b, at) }
   }
 
   claim agree(:infix(operator, p, q), a, b, tick)
 
   if operator == :until {
-    has_a_first(:holds, right, tick)
-    has_a_first(:failed, left, tick)
+    has_a_first(:holds, right, a.timeline(), tick, horizon_of(a.timeline(), tick))
+    has_a_first(:failed, left, a.timeline(), tick, horizon_of(a.timeline(), tick))
     prove agree(:infix(:until, p, q), a, b, tick)
   }
 }
 
 // A verdict that occurs at all occurs for a first time, and that's the tick that gets marked.
-proof fn has_a_first(verdict: Verdict, track: [Verdict], from: Int) {
-  require from >= 0
-  claim is_absent(verdict, track, from, track.size)
-    or any at in from..track.size { is_first(verdict, track, from, at) }
-  decreases max(track.size - from, 0)
+proof fn has_a_first(verdict: Verdict, track: [Verdict], timeline: Timeline, from: Int, to: Int) {
+  claim is_absent(verdict, track, timeline, from, to)
+    or any time in from..to { is_first(verdict, track, timeline, from, time) }
+  decreases max(to - from, 0)
 
-  if from < track.size and track[from] != verdict { has_a_first(verdict, track, from + 1) }
+  if from < to and verdict_then(track, timeline, from) != verdict {
+    has_a_first(verdict, track, timeline, from + 1, to)
+  }
 }

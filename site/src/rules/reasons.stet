@@ -1,5 +1,5 @@
 // Tells the evidence in words, as steps that lead from a verdict down to the signals.
-import ./evidence { Side, deciding_side, grounds, next_tick_with, window }
+import ./evidence { Side, deciding_side, grounds, window }
 import ./formula { Infix, Prefix }
 import ./parts { Part }
 import ./signal { Span }
@@ -44,8 +44,7 @@ fn steps_from(parts: [Part], row: Int, wanted: Span) -> List<Step> {
 fn telling_ticks(track: [Verdict], span: Span) -> Span? {
   end = min(span.to, track.size)
   if span.from >= end { return none }
-  undecided = next_tick_with(:undecided, track, span.from)
-  if undecided < end { return Span.at(undecided) }
+  if track[span.from..end].find(:undecided) is some(offset) { return Span.at(span.from + offset) }
   change = track[span.from..end].find_where(verdict => verdict != track[span.from])
   Span { from: span.from, to: change.map(offset => span.from + offset) else end }
 }

@@ -3,8 +3,8 @@
 import ./formula { Infix, Prefix }
 import ./judge { judge_infix, judge_prefix }
 import ./relevance { prefix_rests_on, rests_on_left, rests_on_right }
-import ./timeline { Timeline }
-import ./verdict { Verdict, verdict_at }
+import ./timeline { Timeline, tick_of }
+import ./verdict { Verdict, verdict_then }
 
 pub proof fn a_prefix_spares_no_tick(
   operator: Prefix,
@@ -14,15 +14,17 @@ pub proof fn a_prefix_spares_no_tick(
   known: [Verdict],
   spared: Int,
 ) {
-  require 0 <= tick < track.size and known.size == track.size and track.size == timeline.length
-  require 0 <= spared <= track.size
+  require track.size == timeline.length and known.size == track.size and 0 <= tick < track.size
   require judge_prefix(operator, track, timeline, tick) != :undecided
   require every at, it in known {
-    it == :undecided or (it == track[at] and prefix_rests_on(operator, track, tick, at))
+    it == :undecided
+      or (it == track[at] and any time: Int {
+        tick_of(timeline, time) == at and prefix_rests_on(operator, track, timeline, tick, time)
+      })
   }
 
-  require prefix_rests_on(operator, track, tick, spared)
-    and verdict_at(known, timeline, spared) == :undecided
+  require prefix_rests_on(operator, track, timeline, tick, spared)
+  require verdict_then(known, timeline, spared) == :undecided
   claim judge_prefix(operator, known, timeline, tick) == :undecided
 }
 
@@ -37,24 +39,31 @@ pub proof fn an_infix_spares_no_tick(
   spared: Int,
 ) {
   require right.size == left.size and known_left.size == left.size and known_right.size == left.size
-  require left.size == timeline.length and 0 <= tick < left.size and 0 <= spared <= left.size
+  require left.size == timeline.length and 0 <= tick < left.size
 
   spec verdict = judge_infix(operator, left, right, timeline, tick)
 
   require verdict != :undecided
   require every at, it in known_left {
-    it == :undecided or (it == left[at] and rests_on_left(operator, verdict, left, right, tick, at))
+    it == :undecided
+      or (it == left[at] and any time: Int {
+        tick_of(timeline, time) == at
+          and rests_on_left(operator, verdict, left, right, timeline, tick, time)
+      })
   }
 
   require every at, it in known_right {
     it == :undecided
-      or (it == right[at] and rests_on_right(operator, verdict, left, right, tick, at))
+      or (it == right[at] and any time: Int {
+        tick_of(timeline, time) == at
+          and rests_on_right(operator, verdict, left, right, timeline, tick, time)
+      })
   }
 
-  require (rests_on_left(operator, verdict, left, right, tick, spared)
-      and verdict_at(known_left, timeline, spared) == :undecided)
-    or (rests_on_right(operator, verdict, left, right, tick, spared)
-      and verdict_at(known_right, timeline, spared) == :undecided)
+  require (rests_on_left(operator, verdict, left, right, timeline, tick, spared)
+      and verdict_then(known_left, timeline, spared) == :undecided)
+    or (rests_on_right(operator, verdict, left, right, timeline, tick, spared)
+      and verdict_then(known_right, timeline, spared) == :undecided)
 
   claim judge_infix(operator, known_left, known_right, timeline, tick) == :undecided
 }
