@@ -19,7 +19,7 @@ pub view Why() {
             class="plain"
             on.click={
               playhead.select(playhead.requirement, part.path)
-              playhead.move_to(step.span.from)
+              playhead.move_to(step.ticks[0])
             }
           >
             <code>{notation.write(part.formula)}</code> " " <strong>{step.finding}</strong>

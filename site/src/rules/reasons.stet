@@ -2,16 +2,16 @@
 import ./evidence { Side, deciding_side, grounds, window }
 import ./formula { Infix, Prefix }
 import ./parts { Part }
-import ./signal { Span }
+import ./signal { Span, cut_into_spans }
+import ./timeline { Timeline }
 import ./verdict { Verdict }
 
-// The part in `row` has this verdict all through `span`.
-pub data Step { key row: Int, span: Span, verdict: Verdict, finding: Text, reason: Text }
+// The part in `row` has this verdict at all of `ticks`, which are in the order that they come.
+pub data Step { key row: Int, ticks: List<Int>, verdict: Verdict, finding: Text, reason: Text }
 
 spec fn is_true_of(step: Step, parts: [Part]) -> Bool {
   part = parts.get(step.row) else return false
-  step.span.from < step.span.to
-    and every tick in step.span.from..step.span.to { part.track.get(tick) == step.verdict }
+  step.ticks.size > 0 and every tick in step.ticks { part.track.get(tick) == step.verdict }
 }
 
 pub fn explain(parts: [Part], row: Int, tick: Int) -> List<Step> {
@@ -21,32 +21,38 @@ pub fn explain(parts: [Part], row: Int, tick: Int) -> List<Step> {
 }
 
 // A step about several ticks ends its branch, since each of them may have its own reason.
-fn steps_from(parts: [Part], row: Int, wanted: Span) -> List<Step> {
+fn steps_from(parts: [Part], row: Int, times: Span) -> List<Step> {
   claim every step in result { is_true_of(step, parts) }
 
   part = parts[row]
-  span = telling_ticks(part.track, wanted) else return []
-  verdict = part.track[span.from]
-  finding = "{verb(part, verdict)} at {span.text()}"
-  if span.ticks() > 1 { return [Step { row, span, verdict, finding, reason: "" }] }
+  ticks = telling_ticks(part.track, part.timeline.ticks_in(times))
+  tick = ticks.first() else return []
+  verdict = part.track[tick]
+  finding = "{verb(part, verdict)} at {named(ticks)}"
+  if ticks.size > 1 { return [Step { row, ticks, verdict, finding, reason: "" }] }
 
-  var steps: List<Step> = [
-    Step { row, span, verdict, finding, reason: reason(parts, row, span.from) },
-  ]
-  for side, ground in grounds(parts, row, span.from) {
+  var steps: List<Step> = [Step { row, ticks, verdict, finding, reason: reason(parts, row, tick) }]
+  for side, ground in grounds(parts, row, tick) {
     steps.append(steps_from(parts, part.operand_rows[side], ground))
   }
 
   steps
 }
 
-// Narrows a span to ticks in the trace that share a verdict. An undecided tick tells the most.
-fn telling_ticks(track: [Verdict], span: Span) -> Span? {
-  end = min(span.to, track.size)
-  if span.from >= end { return none }
-  if track[span.from..end].find(:undecided) is some(offset) { return Span.at(span.from + offset) }
-  change = track[span.from..end].find_where(verdict => verdict != track[span.from])
-  Span { from: span.from, to: change.map(offset => span.from + offset) else end }
+// Narrows some ticks to those that share a verdict. An undecided tick tells the most.
+fn telling_ticks(track: [Verdict], ticks: [Int]) -> List<Int> {
+  if ticks.first_where(tick => track[tick] == :undecided) is some(tick) { return [tick] }
+  change = ticks.find_where(tick => track[tick] != track[ticks[0]])
+  ticks[..change else ticks.size]
+}
+
+// As in "tick 3", "ticks 3–5", or round a loop, "ticks 21–23 and 0–2".
+fn named(ticks: [Int]) -> Text {
+  runs = cut_into_spans(ticks.size, i => ticks[i] != ticks[i - 1] + 1).map(run => {
+    if run.ticks() == 1 { "{ticks[run.from]}" } else { "{ticks[run.from]}–{ticks[run.to - 1]}" }
+  })
+
+  "{if ticks.size == 1 { "tick" } else { "ticks" }} {runs.join(" and ")}"
 }
 
 fn verb(part: Part, verdict: Verdict) -> Text {
@@ -56,24 +62,44 @@ fn verb(part: Part, verdict: Verdict) -> Text {
 
 fn reason(parts: [Part], row: Int, tick: Int) -> Text {
   part = parts[row]
-  (verdict, spans) = (part.track[tick], grounds(parts, row, tick))
-  match part.formula {
+  (verdict, timeline, spans) = (part.track[tick], part.timeline, grounds(parts, row, tick))
+  words = match part.formula {
     :signal(_) => ""
-    :prefix(operator, _) => prefix_reason(operator, verdict, tick, spans[0].from)
-    :infix(:until, _, _) => until_reason(verdict, spans[0], spans[1])
+    :prefix(operator, _) => prefix_reason(operator, verdict, timeline, tick, spans[0].from)
+    :infix(:until, _, _) => until_reason(verdict, timeline, spans[0], spans[1])
     :infix(operator, _, _) => {
       sides = part.operand_rows.map(below => parts[below].track[tick])
       connective_reason(operator, verdict, deciding_side(operator, sides[0], sides[1]))
     }
   }
+
+  start = timeline.loop_start else return words
+
+  // A window is named whole, even if its witness comes before the loop's end.
+  goes_round = match part.formula {
+    :prefix(:within(interval) | :throughout(interval), _) =>
+      window(interval, tick).to > timeline.length
+    :prefix(:always, _) if verdict == :holds => true
+    :prefix(:eventually, _) if verdict == :failed => true
+    :infix(:until, _, _) if verdict == :failed and spans[0].ticks() == 0 => true
+    else => spans.any(times => times.to > timeline.length)
+  }
+
+  if goes_round { "{words} It goes round the loop, back to tick {start}." } else { words }
 }
 
 const waits = "The answer waits on ticks past the end."
 
-fn prefix_reason(operator: Prefix, verdict: Verdict, tick: Int, witness: Int) -> Text {
+fn prefix_reason(
+  operator: Prefix,
+  verdict: Verdict,
+  timeline: Timeline,
+  tick: Int,
+  witness: Int,
+) -> Text {
   looks = match operator {
-    :within(interval) | :throughout(interval) => "It looks at {window(interval, tick).text()}"
-    :next => "It looks at tick {tick + 1}"
+    :within(interval) | :throughout(interval) => looks_at(timeline, window(interval, tick))
+    :next => looks_at(timeline, Span.at(tick + 1))
     else => "It looks from tick {tick} on"
   }
 
@@ -86,17 +112,23 @@ fn prefix_reason(operator: Prefix, verdict: Verdict, tick: Int, witness: Int) ->
       "Nothing has met it so far, but no finite trace can refute “eventually”."
     (_, :undecided) => "{looks}. {waits}"
     (:next, _) => "{looks}."
-    (:within(_), :failed) => "{looks}, and its condition never holds there."
-    (:throughout(_), :holds) => "{looks}, and its condition holds all that time."
-    _ => "{looks}, and its condition {verdict.verb} at tick {witness}."
+    (:within(_) | :eventually, :failed) => "{looks}, and its condition never holds there."
+    (:throughout(_) | :always, :holds) => "{looks}, and its condition holds all that time."
+    _ => "{looks}, and its condition {verdict.verb} at tick {timeline.tick_at(witness)}."
   }
 }
 
-fn until_reason(verdict: Verdict, left: Span, right: Span) -> Text {
+fn looks_at(timeline: Timeline, times: Span) -> Text {
+  "It looks at {if timeline.repeats() { named(timeline.ticks_in(times)) } else { times.text() }}"
+}
+
+fn until_reason(verdict: Verdict, timeline: Timeline, left: Span, right: Span) -> Text {
   match verdict {
     :holds if left.ticks() == 0 => "The right side holds at once, so the left isn’t needed."
-    :holds => "The left side lasts until the right holds, at tick {right.from}."
-    :failed => "The left side fails at tick {left.from}, before the right has held."
+    :holds => "The left side lasts until the right holds, at tick {timeline.tick_at(right.from)}."
+    :failed if left.ticks() == 0 => "The right side never holds from here on, and it has to."
+    :failed =>
+      "The left side fails at tick {timeline.tick_at(left.from)}, before the right has held."
     :undecided => waits
   }
 }

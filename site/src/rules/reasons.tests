@@ -1,9 +1,10 @@
 import random
 import ./evidence { Evidence }
-import ./helpers { random_formula, random_trace, trace_of }
+import ./helpers { random_formula, random_repeating_trace, random_trace, repeating, trace_of }
 import ./notation
 import ./parser { parse }
 import ./parts { parts_of }
+import ./trace { Trace }
 
 fn told(text: Str, a: Str, b: Str = "") -> List<Text> {
   parts = parts_of(parse(text), trace_of(a, b))
@@ -108,28 +109,67 @@ test "an explanation follows the sides that count, and no others" {
     == ["not holds at ticks 0–1.", "b is true at tick 2."]
 }
 
+// The first two steps for the verdict at `tick`, on a trace that repeats from tick 1.
+fn told_on_loop(text: Str, a: Str, b: Str, tick: Int) -> Text {
+  steps = explain(parts_of(parse(text), repeating(1, a, b)), 0, tick)
+  "{steps[0].reason.replace("It goes round the loop, back to tick 1.", "↻")} {steps[1].finding}"
+}
+
+test told_on_loop {
+  "next a", "...#", "", 2     => "It looks at tick 3. is true at tick 3"
+  "next a", "...#", "", 3     => "It looks at tick 1. ↻ is false at tick 1"
+  "G a", "###.", "", 2        => "It looks from tick 2 on, and its condition fails at tick 3. is false at tick 3"
+  "G a", "#.##", "", 2        => "It looks from tick 2 on, and its condition fails at tick 1. ↻ is false at tick 1"
+  "G a", "####", "", 0        => "It looks from tick 0 on, and its condition holds all that time. ↻ is true at ticks 0–3"
+  "F a", "#...", "", 1        => "It looks from tick 1 on, and its condition never holds there. ↻ is false at ticks 1–3"
+  "F a", "#...", "", 2        => "It looks from tick 2 on, and its condition never holds there. ↻ is false at ticks 2–3 and 1"
+  "F[0,1] a", "....", "", 2   => "It looks at ticks 2–3, and its condition never holds there. is false at ticks 2–3"
+  "F[0,1] a", "...#", "", 3   => "It looks at ticks 3 and 1, and its condition holds at tick 3. ↻ is true at tick 3"
+  "F[1,2] a", "..#.", "", 3   => "It looks at ticks 1–2, and its condition holds at tick 2. ↻ is true at tick 2"
+  "G[0,999] a", ".###", "", 3 => "It looks at ticks 3 and 1–2, and its condition holds all that time. ↻ is true at ticks 3 and 1–2"
+  "a U b", "####", "...#", 2  => "The left side lasts until the right holds, at tick 3. is true at tick 2"
+  "a U b", "####", ".#..", 2  => "The left side lasts until the right holds, at tick 1. ↻ is true at ticks 2–3"
+  "a U b", "#.##", "....", 3  => "The left side fails at tick 1, before the right has held. ↻ is false at tick 1"
+  "a U b", "####", "#...", 1  => "The right side never holds from here on, and it has to. ↻ is false at ticks 1–3"
+}
+
+test "on a repeating trace, an explanation names only ticks that are on the ruler" (seed: u64) {
+  var rng = random.new(seed)
+  trace = random_repeating_trace(edit rng)
+  parts = parts_of(random_formula(edit rng, 4), trace)
+  for tick in 0..trace.length {
+    for step in explain(parts, 0, tick) {
+      words = "{step.finding} {step.reason}".replace("–", " ").replace(",", "").replace(".", "")
+      expect words.words().list().all(word => (word.to_int() else 0) < trace.length)
+    }
+  }
+}
+
+fn either_trace(edit rng: random.Rng) -> Trace {
+  if each(false, true) { random_repeating_trace(edit rng) } else { random_trace(edit rng) }
+}
+
 test "an explanation begins with the question, and only names ticks that are highlighted" (
   seed: u64,
 ) {
   var rng = random.new(seed)
-  parts = parts_of(random_formula(edit rng, 4), random_trace(edit rng))
+  parts = parts_of(random_formula(edit rng, 4), either_trace(edit rng))
   row = rng.below(parts.size)
   for tick in 0..parts[row].track.size {
     (steps, highlighted) = (explain(parts, row, tick), Evidence(parts, row, tick))
-    expect steps[0].row == row and steps[0].span == Span.at(tick)
+    expect steps[0].row == row and steps[0].ticks == [tick]
     for step in steps {
-      expect highlighted.on_row(step.row)
-        .any(it => it.has(step.span.from) and it.has(step.span.to - 1))
+      expect step.ticks.all(at => highlighted.on_row(step.row).any(it => it.has(at)))
     }
   }
 }
 
 test "each step is true of every tick that it names" (seed: u64) {
   var rng = random.new(seed)
-  parts = parts_of(random_formula(edit rng, 4), random_trace(edit rng))
+  parts = parts_of(random_formula(edit rng, 4), either_trace(edit rng))
   for tick in 0..parts[0].track.size {
     for step in explain(parts, 0, tick) {
-      expect parts[step.row].track[step.span.from..step.span.to].all(it => it == step.verdict)
+      expect step.ticks.all(at => parts[step.row].track[at] == step.verdict)
     }
   }
 }

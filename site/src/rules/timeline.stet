@@ -1,7 +1,7 @@
 // Which drawn tick each time falls on. Time counts up from 0 forever, and until the trace's last
 // tick the two are the same. After that, a trace that repeats goes back to its loop's start. On one
 // that ends, the tick just past the end stands for all the time that's left.
-import ./signal { Tick }
+import ./signal { Span, Tick }
 import ./trace { Length }
 
 pub data Timeline { length: Length, loop_start: Tick? } where (loop_start else 0) < length
@@ -23,6 +23,17 @@ pub fn Timeline.horizon(self, time: Size) -> Int {
 
   start = @loop_start else return max(time, @length) + 1
   max(time, start) + @length - start
+}
+
+// The trace's ticks that these times fall on, each once, in the order that they come.
+pub fn Timeline.ticks_in(self, times: Span) -> List<Int> {
+  var ticks = List<Int>()
+  for time in times.from..min(times.to, @horizon(times.from)) {
+    tick = @tick_at(time)
+    if tick < @length { ticks.push(tick) }
+  }
+
+  ticks
 }
 
 pub spec fn tick_of(timeline: Timeline, time: Int) -> Int {
