@@ -10,7 +10,7 @@ import ./trace { Length, Trace, max_signals }
 import ./verdict { Verdict }
 
 // Each signal is its name and its picture.
-pub data SavedTrace { length: Length, signals: List<(Text, Text)> }
+pub data SavedTrace { length: Length, signals: List<(Text, Text)>, loop_start: Int? = none }
 
 pub data SavedExample { name: Text, intended: Verdict, trace: SavedTrace }
 
@@ -61,7 +61,8 @@ pub fn SavedSketch.read(self) -> Sketch? {
 
 fn SavedTrace.read(self) -> Trace? {
   if @signals.size > max_signals { return none }
-  var trace = Trace { length: @length, signals: [] }
+  if @loop_start is some(start) and not (0 <= start < @length) { return none }
+  var trace = Trace { length: @length, signals: [], loop_start: @loop_start }
   for (name, picture) in @signals {
     if not is_signal_name(name) or trace.find(name) is not none { return none }
     trace.signals.push(try Signal.from_picture(name, picture))
@@ -95,6 +96,7 @@ fn SavedTrace.of(trace: Trace) -> SavedTrace {
   SavedTrace {
     length: trace.length,
     signals: trace.signals.map(signal => (signal.name, signal.picture())),
+    loop_start: trace.loop_start,
   }
 }
 

@@ -7,6 +7,30 @@ test "a sketch reads back from its link, with its splits and the ticks past its 
   expect from_fragment(to_fragment(sketch)) == sketch
 }
 
+test "a link carries each trace's own loop" {
+  var sketch = copy samples()[0]
+  sketch.trace.loop_start = each(0, 23)
+  sketch.examples[1].trace.loop_start = 11
+  expect from_fragment(to_fragment(sketch)) == sketch
+}
+
+test "a link whose loop starts outside its trace is refused" {
+  var saved = SavedSketch.of(samples()[0])
+  match each(0..4) {
+    0 => saved.trace.loop_start = 24
+    1 => saved.trace.loop_start = -1
+    2 => saved.trace.loop_start = Int.max_value()
+    else => saved.examples[0].trace.loop_start = 12
+  }
+
+  expect from_fragment(codec.base64_url(json.encode(saved))) is none
+}
+
+test "a link that was made before there were loops has a trace that ends" {
+  text = `{"title":"Old","trace":{"length":2,"signals":[["a",".#"]]},"requirements":["a"]}`
+  expect from_fragment(codec.base64_url(text)) is some(sketch) and sketch.trace.loop_start is none
+}
+
 test "a sketch that the page couldn't have made is refused" {
   var saved = SavedSketch.of(samples()[0])
   match each(0..7) {

@@ -79,7 +79,11 @@ fn edit_requirements(edit rng: random.Rng, edit sketch: Sketch) {
 }
 
 fn redraw(edit rng: random.Rng, edit trace: Trace) {
-  trace.length = 1 + rng.below(8)
+  trace = trace.with_length(1 + rng.below(8))
+  if rng.below(2) == 0 {
+    trace.loop_start = [none, some(rng.below(trace.length))][rng.below(2)]
+  }
+
   for edit signal in trace.signals {
     signal.paint(Span { from: rng.below(8), to: rng.below(12) }, rng.below(2) == 0)
     signal.toggle_split(rng.below(12))
@@ -129,4 +133,14 @@ test "a trace is kept once, under a name that no other example has" {
 
   expect sketch.examples.map(it => "{it.name} {it.intended.word} on {it.trace.length}")
     == ["Example 2 holds on 2", "Example 3 holds on 3"]
+}
+
+test "the same drawing with another loop, or none, is another trace" {
+  var sketch = blank()
+  for start in [none, some(0), some(0), some(5), none] {
+    sketch.trace.loop_start = start
+    sketch.keep_trace(:holds)
+  }
+
+  expect sketch.examples.map(it => it.trace.loop_start) == [none, some(0), some(5)]
 }
