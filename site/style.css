@@ -15,6 +15,8 @@
   --grid: light-dark(#0000000f, #ffffff12);
   --ink: light-dark(#3b4fc4, #9fadff);
   --ink-wash: light-dark(#ccd4fb, #39437f);
+  --loop-ink: light-dark(#7a3fb8, #cfa9ff);
+  --loop-wash: light-dark(#7a3fb812, #cfa9ff14);
   --marker: light-dark(#fff1a8, #4a4018);
   --marker-edge: light-dark(#c99700, #f1c93b);
 }

@@ -1,6 +1,7 @@
 // The ruler, the signals and the requirements, on one axis of time.
 import ./drawing
 import ./lane { ScrubLane }
+import ./loop_view { LoopLane }
 import ./pad
 import ./playhead
 import ./requirement_view { Requirement }
@@ -10,6 +11,8 @@ pub view Board() {
   <div id="board-scroll" class="board-scroll">
     <div
       class="board tool-{drawing.tool.name}"
+      class.repeats={drawing.trace.loop_start is not none}
+      style.--loop={drawing.trace.loop_start}
       style.--ticks={drawing.trace.length}
       style.--playhead={playhead.tick}
     >
@@ -30,6 +33,11 @@ view Ruler() {
         <span class.current={tick == playhead.tick} class.minor={tick % 5 != 0}>"{tick}"</span>
       }
     </ScrubLane>
-    <div class="beyond">"future"</div>
+    if drawing.trace.loop_start is some(start) {
+      <div class="beyond">"back to {start}"</div>
+      <LoopLane start={start}/>
+    } else {
+      <div class="beyond">"future"</div>
+    }
   </div>
 }

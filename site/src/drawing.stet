@@ -1,7 +1,7 @@
 // The drag that's under way. The board shows its outcome at once, but the sketch only gets it when
 // the pointer is let go, so a drag is one step for Undo and one that's abandoned leaves no mark.
 import ./pad
-import ./rules/gesture { Gesture, nearest_edge }
+import ./rules/gesture { Gesture, nearest_edge, tick_at }
 import ./rules/trace { Length, Trace }
 
 pub table Tool | label: Str | hint: Str {
@@ -10,7 +10,9 @@ pub table Tool | label: Str | hint: Str {
   split        | "Split"    | "Click between two ticks to split or rejoin."
 }
 
-data Drag { pointer: Int, gesture: Gesture }
+type Dragged = signal(Gesture) | loop_start(Int)
+
+data Drag { pointer: Int, dragged: Dragged }
 
 pub var tool = Tool.draw
 var drag: Drag? = none
@@ -29,12 +31,16 @@ task abandon_if_overtaken {
 }
 
 fn with_drags(take shown: Trace, held: Drag?, length: Length?) -> Trace {
-  if held is some(it) and shown.signals.find(it.gesture.original) is some(row) {
-    shown.signals[row] = it.gesture.outcome()
+  match held?.dragged {
+    some(:signal(gesture)) => if shown.signals.find(gesture.original) is some(row) {
+      shown.signals[row] = gesture.outcome()
+    }
+    // The trace may have just been overtaken by a shorter one.
+    some(:loop_start(start)) => if start < shown.length { shown.loop_start = start }
+    none => {}
   }
 
-  shown.length = length else shown.length
-  shown
+  shown.with_length(length else shown.length)
 }
 
 pub fn pick(chosen: Tool) { @tool = chosen }
@@ -45,12 +51,23 @@ pub fn press(pointer: Int, row: Int, position: F64) {
   signal = pad.sketch.trace.signals[row]
   @drag = Drag {
     pointer,
-    gesture: Gesture(signal, @trace.length, position, erases: @tool == :erase),
+    dragged: :signal(Gesture(signal, @trace.length, position, erases: @tool == :erase)),
   }
 }
 
+pub fn press_loop(pointer: Int, position: F64) {
+  if @drag is some(held) and held.pointer != pointer { return }
+  @drag = Drag { pointer, dragged: :loop_start(tick_at(position, @trace.length)) }
+}
+
 pub fn move_to(pointer: Int, position: F64) {
-  if @drag?.pointer == pointer and edit @drag is some(held) { held.gesture.move_to(position) }
+  length = @trace.length
+  if @drag?.pointer == pointer and edit @drag is some(held) {
+    match edit held.dragged {
+      :signal(gesture) => gesture.move_to(position)
+      :loop_start(start) => start = tick_at(position, length)
+    }
+  }
 }
 
 pub fn release(pointer: Int) {
@@ -73,5 +90,7 @@ pub fn abandon() {
 pub fn toggle_split(row: Int, edge: Int) {
   pad.change(sketch => sketch.trace = sketch.trace.with_split_toggled(row, edge))
 }
+
+pub fn set_loop(start: Int?) { pad.change(sketch => sketch.trace.loop_start = start) }
 
 pub fn flip(row: Int, tick: Int) { pad.change(sketch => sketch.trace.signals[row].flip(tick)) }

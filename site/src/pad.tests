@@ -45,7 +45,7 @@ test "a note that's still being typed outlasts a reload" {
 
 // The fields are found on the page, so one that's added later is tried too.
 fn text_fields(tab: BrowserTab) -> List<Text> {
-  selector = ":is(textarea, input:not([type=range]))"
+  selector = ":is(textarea, input:not([type=range], [type=checkbox]))"
   labels = tab.screen().split('<').list()[1..].map(field => Text(field.cut(':').0))
   found = labels.filter(label => tab.count(css("{selector}[aria-label='{label}']")) == 1)
   expect found.size == tab.count(css(selector)) and found.has("Note")

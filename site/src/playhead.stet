@@ -40,12 +40,16 @@ task follow_requirement {
   select(@requirement, @wanted_path)
 }
 
-// A board that's too wide is scrolled by the same share as the playhead has gone, which keeps that
-// in sight. Window.scroll_into_view would scroll the page up to the ruler as well.
 pub fn move_to(target: Int) {
   drag_to(target)
+  bring_into_sight(@tick)
+}
+
+// A board that's too wide is scrolled by the same share as the tick is along it, which keeps that
+// in sight. Window.scroll_into_view would scroll the page up to the ruler as well.
+pub fn bring_into_sight(target: Int) {
   if (page.rect(".board"), page.rect("#board-scroll")) is (some(board), some(frame)) {
-    share = F64(@tick) / F64(max(drawing.trace.length - 1, 1))
+    share = F64(target) / F64(max(drawing.trace.length - 1, 1))
     left = (share * (board.width - frame.width)).round().to_int() else panic("widths are finite")
     Window.scroll("board-scroll", left, 0)
   }

@@ -34,3 +34,14 @@ pub fn enter(tab: BrowserTab, field: Str, text: Str) {
   tab.type(field, text)
   tab.press("enter")
 }
+
+pub fn loop_start(tab: BrowserTab) -> Int? {
+  if not tab.is_checked("Repeat forever") { return none }
+  (try tab.attribute("Loop start", "aria-valuenow")).to_int()
+}
+
+// Switches the loop on if it's off, and drags its marker.
+pub fn repeat_from(tab: BrowserTab, start: Int) {
+  if loop_start(tab) is none { tab.click("Repeat forever") }
+  drag(tab, "Loop start", F64(loop_start(tab) else panic("no loop")) + 0.5, F64(start) + 0.5)
+}

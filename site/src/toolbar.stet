@@ -37,6 +37,15 @@ pub view Toolbar() {
       />
       <output>{drawing.trace.length.with_noun("tick", "ticks")}</output>
     </label>
+    <label class="repeat">
+      <input
+        type="checkbox"
+        role="switch"
+        checked={drawing.trace.loop_start is not none}
+        on.change={drawing.set_loop(if checked { drawing.trace.length - 1 } else { none })}
+      />
+      "Repeat forever"
+    </label>
     <button
       class="ghost small"
       disabled={pad.sketch.trace.signals.size >= max_signals}

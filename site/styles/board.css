@@ -1,4 +1,4 @@
-/* The board sets --ticks and --playhead, and each bar sets --from and --to. */
+/* The board sets --ticks, --playhead and --loop, and each bar sets --from and --to. */
 .board-scroll { overflow-x: auto; container-type: inline-size; }
 
 .board {
@@ -87,6 +87,31 @@
   font-weight: 700;
 }
 
+/* The ticks that repeat are bracketed on the ruler, and tinted on every track. */
+.repeats .lane::before {
+  content: "";
+  position: absolute;
+  inset: 0 0 0 calc(var(--loop) * var(--tick));
+  z-index: -1;
+  border-left: 2px dashed var(--loop-ink);
+  background: var(--loop-wash);
+}
+
+.repeats .beyond { border-left: 2px dashed var(--loop-ink); background: none; }
+.repeats .ruler .beyond { grid-row: span 2; padding-inline: 0.2rem; color: var(--loop-ink); font-weight: 600; line-height: 1.2; text-align: center; }
+.loop-lane { position: relative; grid-column: 2; height: 1.5rem; cursor: ew-resize; outline-offset: -2px; touch-action: none; user-select: none; }
+.loop { inset-block: 0 0.25rem; border-bottom: 2px solid var(--loop-ink); background: var(--loop-wash); }
+
+.loop-marker {
+  inset-block: 0 0.25rem;
+  display: grid;
+  place-content: center;
+  overflow: clip;
+  border-radius: 0 0 0 6px;
+  background: var(--loop-ink);
+  color: var(--paper);
+}
+
 /* A signal is drawn as a waveform. */
 .signal .lane { height: 2.9rem; }
 .signal input { flex: 1; color: var(--ink); font-family: var(--mono); font-weight: 700; }
@@ -167,7 +192,8 @@
 /* Drawing. The pointer's shape says what a press will do. */
 .tools { display: flex; flex-wrap: wrap; align-items: center; gap: 0.4rem 0.8rem; padding: 0.55rem 0.75rem; border-bottom: 1px solid var(--border); }
 .tools .hint { flex: 1 1 14rem; margin: 0; color: var(--muted-foreground); font-size: 0.82rem; }
-.length { display: flex; align-items: center; gap: 0.5rem; font-size: 0.82rem; }
+.length, .repeat { display: flex; align-items: center; gap: 0.5rem; font-size: 0.82rem; }
+.repeat { white-space: nowrap; }
 .length input { width: 8rem; }
 .length output { width: 3.8rem; white-space: nowrap; }
 
