@@ -153,6 +153,9 @@ view Thumbnail(name: Str, trace: Trace) {
       height={trace.signals.size * 14}
       aria-hidden="true"
     >
+      if trace.loop_start is some(start) {
+        <rect class="repeated" x={start} y="0" width={trace.length - start} height="100%"/>
+      }
       for row, signal in trace.signals {
         <rect class="baseline" x="0" y={row * 10 + 8} width={trace.length} height="1"/>
         for stretch in signal.stretches(trace.length).filter(it => it.value) key stretch.span.from {
@@ -166,5 +169,6 @@ view Thumbnail(name: Str, trace: Trace) {
         }
       }
     </svg>
+    if trace.loop_start is some(start) { <small>"repeats from {start}"</small> }
   </button>
 }

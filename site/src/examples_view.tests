@@ -1,5 +1,5 @@
 import test_tabs { css, open_tab }
-import ./reading { enter, true_stretches }
+import ./reading { enter, loop_start, repeat_from, track, true_stretches }
 
 with test_tabs
 
@@ -68,4 +68,41 @@ test "a trace is kept with the verdict of the requirement that's being explained
   tab.click("Explain B")
   tab.click("Keep this trace")
   expect tab.texts(css(".outcome"))[4..] == ["fails not as intended", "undecided"]
+}
+
+test "an example keeps its loop, shows it, is judged with it and brings it back" {
+  tab = open_tab("/")
+  repeat_from(tab, 16)
+  tab.click("Keep this trace")
+  expect tab.texts(css(".outcome"))[4..] == ["fails", "holds not as intended"]
+  shaded = css("[aria-label='Open Example 3'] .repeated")
+  expect tab.attribute(shaded, "x") == "16" and tab.attribute(shaded, "width") == "8"
+  expect tab.count(css(".repeated")) == 1
+
+  repeat_from(tab, 18)
+  expect track(tab, "B0") == "fails at ticks 0–23" and tab.is_enabled("Keep this trace")
+  expect tab.texts(css(".outcome"))[4..] == ["fails", "holds not as intended"]
+  tab.click("Open Example 3")
+  expect loop_start(tab) == 16
+  tab.click("Open Just in time")
+  expect loop_start(tab) is none
+}
+
+test "an example's loop outlasts a reload, and goes to another tab and in a link" {
+  set_time_limit(3m)
+  (tab, other) = (open_tab("/"), open_tab("/"))
+  repeat_from(tab, 16)
+  tab.click("Keep this trace")
+  repeat_from(tab, 18)
+  tab.reload()
+  tab.click("Copy link")
+  link = "/#{(tab.copied() else "").cut('#').1 else panic("no link")}"
+  friend = open_tab(link, browser: "friend")
+  for reader in [tab, other, friend] {
+    expect loop_start(reader) == 18
+    expect reader.texts(css(".thumbnail small")) == ["repeats from 16"]
+  }
+
+  friend.click("Open Example 3")
+  expect loop_start(friend) == 16
 }

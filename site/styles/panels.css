@@ -46,6 +46,8 @@
 .thumbnail:hover, .thumbnail[aria-pressed=true] { border-color: var(--ink); box-shadow: 0 0 0 1px var(--ink); }
 .thumbnail svg { display: block; width: 8rem; fill: var(--ink); }
 .thumbnail .baseline { opacity: 0.3; }
+.thumbnail .repeated { fill: var(--loop-ink); opacity: 0.2; }
+.thumbnail small { display: block; color: var(--loop-ink); font-size: 0.72rem; line-height: 1.3; text-align: end; }
 
 .help { width: min(46rem, 94vw); max-width: none; font-size: 0.9rem; }
 .help > header { display: flex; align-items: center; justify-content: space-between; }
