@@ -39,6 +39,7 @@ pub view Help() {
         <IconButton label="Close" on.click={@is_open = false}><Icon name={icons.x}/></IconButton>
       </header>
       <Verdicts/>
+      <Loops/>
       <h3>"Conditions"</h3>
       <dl class="terms">
         for (words, symbols, meaning) in conditions key words {
@@ -50,7 +51,8 @@ pub view Help() {
       <h3>"Keys"</h3>
       <p>
         "On a signal’s track, Space flips the tick under the playhead, and Enter splits just before it. "
-        "On a computed track, either of those asks why, as does moving the playhead."
+        "On a computed track, either of those asks why, as does moving the playhead. "
+        "On the loop’s marker, the arrows, Home and End move its start."
       </p>
       <shortcuts.Sheet commands={keys.commands}/>
     </dialog.Dialog>
@@ -69,5 +71,18 @@ view Verdicts() {
   <p>
     "Each part is judged from the tracks just below it. So " <code>"p or not p"</code>
     " is undecided wherever p is, though no future could make it fail."
+  </p>
+}
+
+view Loops() {
+  <h3>"Loops"</h3>
+  <p>
+    "With Repeat forever on, the last tick is followed by the loop’s start, again and again, for all signals. "
+    "Drag the marker on the ruler to move that start. The ticks that repeat are tinted."
+  </p>
+  <p>
+    "Such a trace has no end, so nothing is undecided: “always” can hold, and “eventually” can fail. "
+    "“next”, “within” and “throughout” go round the loop as often as they need, "
+    "and “until” still needs its right side to happen. An example keeps its own loop."
   </p>
 }

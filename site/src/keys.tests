@@ -38,6 +38,12 @@ test "a drag that's abandoned leaves no mark, and undoes nothing else" {
   expect true_stretches(tab, "grant") == "tick 0, ticks 5–6, ticks 16–17"
 }
 
+test "the help explains loops" {
+  tab = open_tab("/")
+  tab.click("Help")
+  expect tab.has_text(css(".help"), "the last tick is followed by the loop’s start")
+}
+
 test "each condition's symbols in the help are read as its words" {
   tab = open_tab("/")
   tab.press("?")

@@ -33,7 +33,7 @@ test "saved text that can't be read is set aside, and the samples are shown" {
   tab.store(:unsent, "notebook", damaged)
   tab.reload()
   tab.click("Keep this trace")
-  expect tab.count(role(:tab)) == 5 and tab.stored(:unsent, "notebook.unread") == damaged
+  expect tab.count(role(:tab)) == 6 and tab.stored(:unsent, "notebook.unread") == damaged
 }
 
 test "a note that's still being typed outlasts a reload" {
@@ -91,7 +91,7 @@ test "a tab stays on its sketch when another tab deletes an earlier one" {
   (first, second) = (open_tab("/"), open_tab("/"))
   first.click(role(:tab, "Brackets"))
   second.click("Delete this sketch")
-  expect first.count(role(:tab)) == 4 and first.value("Title") == "Brackets"
+  expect first.count(role(:tab)) == 5 and first.value("Title") == "Brackets"
 }
 
 // Opens a tab that has something to undo and to redo, and then misses another's save, which

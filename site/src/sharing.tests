@@ -12,14 +12,14 @@ test "a link adds its sketch to someone else's, and only once" {
   friend = open_tab(link, browser: "friend")
   friend.reload()
   friend.visit(link)
-  expect friend.count(role(:tab)) == 6 and friend.value("Formula A") == "request until grant"
+  expect friend.count(role(:tab)) == 7 and friend.value("Formula A") == "request until grant"
   expect friend.is_visible("Open One tick late")
 }
 
 test "a broken link is reported, and changes nothing" {
   tab = open_tab("/#eyJ0aXRs")
   expect tab.has_text(css(".toast"), "That link doesn’t hold a sketch.")
-    and tab.count(role(:tab)) == 5
+    and tab.count(role(:tab)) == 6
 }
 
 test "opening a link leaves the page at its own address, so a reload and the next link work" {

@@ -10,6 +10,7 @@ test "each sample shows the difference that its note describes" {
     ("Does now count?", "fails", "undecided"),
     ("Until", "fails", "holds"),
     ("Settling down", "fails", "holds"),
+    ("Again and again", "holds", "fails"),
   ]
   for (title, a, b) in cases {
     tab.click(role(:tab, title))
@@ -45,10 +46,10 @@ test "what's half typed stays with its own sketch" {
 
 test "all but one sketch can be deleted, and Undo brings one back" {
   tab = open_tab("/")
-  for _ in 0..4 { tab.click("Delete this sketch") }
-  expect tab.texts(role(:tab)) == ["Settling down"] and tab.is_disabled("Delete this sketch")
+  for _ in 0..5 { tab.click("Delete this sketch") }
+  expect tab.texts(role(:tab)) == ["Again and again"] and tab.is_disabled("Delete this sketch")
   tab.click("Undo")
-  expect tab.texts(role(:tab)) == ["Until", "Settling down"]
+  expect tab.texts(role(:tab)) == ["Settling down", "Again and again"]
 }
 
 test "the drag that each sample suggests makes its requirements agree" {
@@ -64,6 +65,10 @@ test "the drag that each sample suggests makes its requirements agree" {
     reading.drag(tab, "Draw {signal}", from, to)
     expect tab.texts(css(".requirement .verdict")) == ["{verdict} at 0", "{verdict} at 0"]
   }
+
+  tab.click(role(:tab, "Again and again"))
+  reading.repeat_from(tab, 12)
+  expect tab.texts(css(".requirement .verdict")) == ["fails at 0", "fails at 0"]
 }
 
 test "Redo opens the sketch that it changes" {

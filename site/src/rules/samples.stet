@@ -6,7 +6,7 @@ import ./verdict { Verdict }
 
 const deadline = SavedSketch {
   title: "Deadline",
-  note: "The second grant comes too late for A, but B can never complain. "
+  note: "The second grant comes too late for A, but B can’t complain of a trace that ends. "
     + "Drag that grant two ticks to the left, and A stops failing.",
   trace: handshake("..#......#...........#..", ".....##.........##"),
   requirements: [
@@ -76,8 +76,20 @@ const settling = SavedSketch {
   ],
 }
 
+const again = SavedSketch {
+  title: "Again and again",
+  note: "A asks for a grant again and again, and B for one that stays on for good. No trace that ends "
+    + "can tell them apart. Move the loop’s start to tick 12, and both fail.",
+  trace: repeating(8, handshake("#.......#.......", "..##......##")),
+  requirements: ["always eventually grant", "eventually always grant"],
+  examples: [
+    example("Blinking", :holds, repeating(0, handshake("#...", "..##"))),
+    example("Just once", :failed, repeating(4, handshake("#.....", "..##"))),
+  ],
+}
+
 pub fn samples() -> List<Sketch> {
-  [deadline, brackets, same_tick, until, settling].map(sample => read(sample))
+  [deadline, brackets, same_tick, until, settling, again].map(sample => read(sample))
 }
 
 pub fn blank() -> Sketch {
@@ -97,4 +109,8 @@ fn example(name: Str, intended: Verdict, trace: SavedTrace) -> SavedExample {
 // The trace is as long as the first picture.
 fn handshake(request: Str, grant: Str) -> SavedTrace {
   SavedTrace { length: request.size, signals: [("request", request), ("grant", grant)] }
+}
+
+fn repeating(start: Int, trace: SavedTrace) -> SavedTrace {
+  SavedTrace { ..trace, loop_start: start }
 }

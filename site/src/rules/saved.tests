@@ -1,9 +1,9 @@
 import ./samples { samples }
 
 test "a sketch reads back from its link, with its splits and the ticks past its end" {
-  var sketch = copy samples()[each(0..5)]
+  var sketch = copy samples()[each(0..6)]
   sketch.trace = sketch.trace.with_split_toggled(0, 5)
-  sketch.trace.length = 7
+  sketch.trace = sketch.trace.with_length(7)
   expect from_fragment(to_fragment(sketch)) == sketch
 }
 
@@ -78,7 +78,7 @@ test "a notebook is read whole or not at all, so that the next save can't drop a
   expect saved.read() == Notebook(samples()).with_open(1)
   match each(0..3) {
     0 => saved.sketches[4].requirements = ["always ("]
-    1 => saved.open = 5
+    1 => saved.open = 6
     else => saved.open = -1
   }
 
