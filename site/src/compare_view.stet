@@ -4,8 +4,8 @@ import widgets/toasts
 import ./examples_view { put_on_board }
 import ./pad
 import ./playhead
-import ./rules/contrast { attempts, disagreements, tell_apart }
-import ./rules/signal { max_ticks }
+import ./rules/contrast { attempts, disagreements, tell_apart, undecided_spans }
+import ./rules/signal { Span, max_ticks }
 import ./rules/sketch { letter }
 
 pub view Compare() {
@@ -30,6 +30,7 @@ pub view Compare() {
 view Pair(first: Int, second: Int) {
   live names = "{letter(first)} and {letter(second)}"
   live spans = disagreements(playhead.judged[first][0].track, playhead.judged[second][0].track)
+  live undecided = undecided_spans(playhead.judged[first][0].track)
 
   fn search() {
     formulas = pad.sketch.requirements
@@ -49,13 +50,20 @@ view Pair(first: Int, second: Int) {
   }
 
   <p>
-    if @spans.is_empty() {
-      "{@names} agree at every tick of this trace."
+    if not @spans.is_empty() {
+      "{@names} disagree here at " <Ticks spans={@spans}/> "."
+    } else if not @undecided.is_empty() {
+      "{@names} never disagree here, but both are undecided at " <Ticks spans={@undecided}/>
+      ". To decide them, try repeating the trace with Repeat forever."
     } else {
-      "{@names} disagree here at " <strong>{@spans.map(span => span.text()).join(", ")}</strong> "."
+      "{@names} agree at every tick of this trace."
     }
   </p>
   <button class="small" on.click={search()}>
     <Icon name={icons.search}/>"Find a trace that tells {@names} apart"
   </button>
+}
+
+view Ticks(spans: [Span]) {
+  <strong>{spans.map(span => span.text()).join(", ")}</strong>
 }

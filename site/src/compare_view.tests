@@ -1,7 +1,12 @@
 import test_tabs { css, open_tab }
-import ./reading { enter, true_stretches }
+import ./reading { enter, repeat_from, true_stretches }
 
 with test_tabs
+
+fn both_undecided(names: Str, ticks: Str) -> Text {
+  "{names} never disagree here, but both are undecided at {ticks}. "
+    + "To decide them, try repeating the trace with Repeat forever."
+}
 
 test "a trace that tells two requirements apart is put on the board, until it's undone" {
   tab = open_tab("/")
@@ -20,7 +25,7 @@ test "a search that finds nothing says so, and leaves the trace alone" {
   tab.click("Remove requirement B")
   tab.click("Add a second requirement")
   enter(tab, "Formula B", "not eventually (request and throughout 5 not grant)")
-  expect tab.texts(css(".compare p")) == ["A and B agree at every tick of this trace."]
+  expect tab.texts(css(".compare p")) == [both_undecided("A and B", "ticks 10–23")]
   tab.click("Find a trace that tells A and B apart")
   expect tab.has_text(css(".toast"), "not a proof") and tab.is_visible("24 ticks")
 }
@@ -30,7 +35,7 @@ test "the requirement that's being explained is compared with each of the others
   tab.click("Try a variation of B")
   tab.click("Explain C")
   expect tab.texts(css(".compare p"))
-    == ["A and C disagree here at ticks 0–9.", "B and C agree at every tick of this trace."]
+    == ["A and C disagree here at ticks 0–9.", both_undecided("B and C", "ticks 0–23")]
 }
 
 test "each search is for its own pair of requirements" {
@@ -59,4 +64,22 @@ test "two requirements that the board or an example tells apart aren't said to a
   tab.click("Find a trace that tells A and B apart")
   expect tab.has_text(css(".toast"), "A and B disagree on this trace.")
   expect tab.texts(css(".requirement .verdict")) == ["fails at 0", "undecided at 0"]
+}
+
+test "two requirements are only said to agree once they're decided at every tick" {
+  tab = open_tab("/")
+  enter(tab, "Formula A", "always eventually grant")
+  enter(tab, "Formula B", "eventually always grant")
+  expect tab.texts(css(".compare p")) == [both_undecided("A and B", "ticks 0–23")]
+  repeat_from(tab, 16)
+  expect tab.texts(css(".compare p")) == ["A and B disagree here at ticks 0–23."]
+  repeat_from(tab, 18)
+  expect tab.texts(css(".compare p")) == ["A and B agree at every tick of this trace."]
+  expect tab.texts(css(".requirement .verdict")) == ["fails at 0", "fails at 0"]
+}
+
+test "each stretch at which both are undecided is named" {
+  tab = open_tab("/")
+  for field in ["Formula A", "Formula B"] { enter(tab, field, "grant and always eventually grant") }
+  expect tab.texts(css(".compare p")) == [both_undecided("A and B", "ticks 5–6, ticks 16–17")]
 }

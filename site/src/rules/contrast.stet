@@ -21,6 +21,12 @@ pub fn disagreements(first: [Verdict], second: [Verdict]) -> List<Span> {
   marked_spans(List.filled_by(first.size, tick => first[tick] != second[tick]))
 }
 
+pub fn undecided_spans(track: [Verdict]) -> List<Span> {
+  claim every tick: Int { covers(result, tick) == (track.get(tick) == :undecided) }
+
+  marked_spans(track.map(verdict => verdict == :undecided))
+}
+
 // Returns a short, plain trace on which the verdicts differ at tick 0. It tries the `known` traces
 // too, since random ticks seldom make a long pattern.
 pub fn tell_apart(first: Formula, second: Formula, names: [Text], known: [Trace] = []) -> Trace? {
