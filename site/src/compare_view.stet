@@ -43,7 +43,8 @@ view Pair(first: Int, second: Int) {
         toasts.show("{@names} disagree on this trace. Undo brings yours back.")
       }
       none => toasts.show(
-        "{@names} agreed on {attempts} random traces of {max_ticks} ticks. "
+        "{@names} agreed on {attempts} random traces that end, and on {attempts} that repeat, "
+          + "of up to {max_ticks} ticks. "
           + "That’s a hint, and not a proof."
       )
     }

@@ -1,5 +1,5 @@
-import test_tabs { css, open_tab }
-import ./reading { enter, repeat_from, true_stretches }
+import test_tabs { css, open_tab, role }
+import ./reading { enter, loop_start, repeat_from, true_stretches }
 
 with test_tabs
 
@@ -13,10 +13,20 @@ test "a trace that tells two requirements apart is put on the board, until it's 
   expect tab.texts(css(".compare p")) == ["A and B disagree here at ticks 0–9."]
   tab.click("Find a trace that tells A and B apart")
   tab.click("Find a trace that tells A and B apart")
-  expect (true_stretches(tab, "request"), true_stretches(tab, "grant")) == ("tick 0", "")
-  expect tab.texts(css(".requirement .verdict")) == ["fails at 0", "undecided at 0"]
+  expect (true_stretches(tab, "request"), true_stretches(tab, "grant")) == ("tick 0", "tick 6")
+  expect tab.is_visible("7 ticks") and loop_start(tab) is not none
+  expect tab.texts(css(".requirement .verdict")) == ["fails at 0", "holds at 0"]
   tab.click("Undo")
-  expect true_stretches(tab, "grant") == "ticks 5–6, ticks 16–17"
+  expect true_stretches(tab, "grant") == "ticks 5–6, ticks 16–17" and loop_start(tab) is none
+}
+
+test "a trace that ends is found if there is one, even if the board's repeats" {
+  tab = open_tab("/")
+  tab.click(role(:tab, "Until"))
+  repeat_from(tab, 6)
+  tab.click("Find a trace that tells A and B apart")
+  expect loop_start(tab) is none
+  expect tab.texts(css(".requirement .verdict")) == ["holds at 0", "fails at 0"]
 }
 
 test "a search that finds nothing says so, and leaves the trace alone" {
@@ -28,6 +38,7 @@ test "a search that finds nothing says so, and leaves the trace alone" {
   expect tab.texts(css(".compare p")) == [both_undecided("A and B", "ticks 10–23")]
   tab.click("Find a trace that tells A and B apart")
   expect tab.has_text(css(".toast"), "not a proof") and tab.is_visible("24 ticks")
+  expect tab.has_text(css(".toast"), "400 random traces that end, and on 400 that repeat")
 }
 
 test "the requirement that's being explained is compared with each of the others" {
@@ -46,7 +57,7 @@ test "each search is for its own pair of requirements" {
   expect tab.has_text(css(".toast"), "B and C agreed") and tab.is_visible("24 ticks")
   enter(tab, "Formula C", "eventually grant")
   tab.click("Find a trace that tells B and C apart")
-  expect tab.texts(css(".requirement .verdict"))[1..] == ["undecided at 0", "holds at 0"]
+  expect tab.texts(css(".requirement .verdict"))[1..] == ["holds at 0", "fails at 0"]
 }
 
 test "two requirements that the board or an example tells apart aren't said to agree" {
@@ -63,7 +74,7 @@ test "two requirements that the board or an example tells apart aren't said to a
 
   tab.click("Find a trace that tells A and B apart")
   expect tab.has_text(css(".toast"), "A and B disagree on this trace.")
-  expect tab.texts(css(".requirement .verdict")) == ["fails at 0", "undecided at 0"]
+  expect tab.texts(css(".requirement .verdict")) == ["fails at 0", "holds at 0"]
 }
 
 test "two requirements are only said to agree once they're decided at every tick" {

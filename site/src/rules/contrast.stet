@@ -8,10 +8,14 @@ import ./signal { Signal, Span, covers, max_ticks }
 import ./trace { Trace }
 import ./verdict { Verdict }
 
+// How many random traces are tried that end, and how many that repeat.
 pub const attempts = 400
 
 // Some differences only show when a signal is nearly always false, or nearly always true.
 const percentages_true = [2, 10, 30, 50, 70, 90, 98]
+
+// Most differences show on a short loop, but a long deadline needs a long one.
+const longest_repeating = [4, 8, 24, max_ticks]
 
 pub fn disagreements(first: [Verdict], second: [Verdict]) -> List<Span> {
   claim every tick: Int {
@@ -27,16 +31,38 @@ pub fn undecided_spans(track: [Verdict]) -> List<Span> {
   marked_spans(track.map(verdict => verdict == :undecided))
 }
 
-// Returns a short, plain trace on which the verdicts differ at tick 0. It tries the `known` traces
-// too, since random ticks seldom make a long pattern.
+// Returns a short, plain trace on which the verdicts differ at tick 0. Best is one holding and the
+// other failing on a trace that ends, then that on one that repeats, and last a difference with
+// undecided. It tries the `known` traces too, since random ticks seldom make a long pattern.
 pub fn tell_apart(first: Formula, second: Formula, names: [Text], known: [Trace] = []) -> Trace? {
-  var rng = random.new(1), best: Trace? = none, best_rank = (0, 0)
-  for trace in List.filled_by(attempts, _ => random_trace(edit rng, names)) + known {
+  var rng = random.new(1)
+  endings = List.filled_by(attempts, _ => random_trace(edit rng, names)) + known.flat_map(ended)
+  ending = plainest(first, second, endings)
+  if is_decisive(first, second, ending) { return ending }
+
+  // A difference with undecided often becomes a full one if the trace goes on in the right way.
+  loops = List.filled_by(attempts, attempt => match ending {
+    some(beginning) if attempt < attempts / 4 => random_sequel(edit rng, beginning)
+    else => random_loop(edit rng, names)
+  })
+
+  repeating = plainest(first, second, loops + known.flat_map(looped)) else return ending
+
+  // A few rounds of the loop may show as much.
+  unrolled = plainest(first, second, ended(repeating))
+  if is_decisive(first, second, unrolled) { unrolled } else { repeating }
+}
+
+fn plainest(first: Formula, second: Formula, traces: [Trace]) -> Trace? {
+  var best: Trace? = none, best_rank = (0, 0)
+  for trace in traces {
     (one, other) = (judge(first, trace), judge(second, trace))
+    timeline = trace.timeline()
 
     // No formula looks back, so a disagreement at any tick can be moved to tick 0.
     for tick in 0..trace.length {
-      rank = (contrast(one[tick], other[tick]), tick)
+      brevity = if timeline.repeats() { tick - timeline.horizon(tick) } else { tick }
+      rank = (contrast(one[tick], other[tick]), brevity)
       if one[tick] != other[tick] and rank > best_rank {
         best = starting_at(trace, tick)
         best_rank = rank
@@ -44,7 +70,15 @@ pub fn tell_apart(first: Formula, second: Formula, names: [Text], known: [Trace]
     }
   }
 
-  simplify(try best, it => contrast(judge(first, it)[0], judge(second, it)[0]) >= best_rank.0)
+  simplify(try best, it => contrast_on(first, second, it) >= best_rank.0)
+}
+
+fn is_decisive(first: Formula, second: Formula, trace: Trace?) -> Bool {
+  trace is some(it) and contrast_on(first, second, it) == contrast(:holds, :failed)
+}
+
+fn contrast_on(first: Formula, second: Formula, trace: Trace) -> Int {
+  contrast(judge(first, trace)[0], judge(second, trace)[0])
 }
 
 // Holding against failing tells more than either does against undecided.
@@ -62,29 +96,76 @@ fn random_trace(edit rng: Rng, names: [Text]) -> Trace {
   trace
 }
 
+fn random_loop(edit rng: Rng, names: [Text]) -> Trace {
+  length = 1 + rng.below(longest_repeating[rng.below(longest_repeating.size)])
+  Trace { ..random_trace(edit rng, names), length, loop_start: rng.below(length) }
+}
+
+fn random_sequel(edit rng: Rng, beginning: Trace) -> Trace {
+  var trace = beginning.with_length(min(beginning.length + rng.below(4), max_ticks))
+  for edit signal in trace.signals {
+    for tick in beginning.length..trace.length { signal.values[tick] = rng.below(2) == 0 }
+  }
+
+  Trace { ..trace, loop_start: rng.below(trace.length) }
+}
+
+// The trace without a loop. If it has one, it's also given with that written out as far as will
+// fit.
+fn ended(trace: Trace) -> List<Trace> {
+  if trace.loop_start is none { return [trace] }
+  unrolled = List.filled_by(max_ticks, time => Int(trace.timeline().tick_at(time)))
+  [Trace { ..trace, loop_start: none }, made_of(trace, unrolled, none)]
+}
+
+// The same drawing with each loop that it could have.
+fn looped(trace: Trace) -> List<Trace> {
+  List.filled_by(trace.length, start => Trace { ..trace, loop_start: start })
+}
+
+// A start that's inside the loop turns the loop round, so the run goes on as it would have.
 fn starting_at(trace: Trace, start: Int) -> Trace {
+  ticks = trace.timeline().ticks_in(Span { from: start, to: start + trace.length })
+  made_of(trace, ticks, trace.loop_start.map(it => max(it - start, 0)))
+}
+
+fn without_tick(trace: Trace, tick: Int) -> Trace {
+  ticks = List.filled_by(trace.length - 1, at => if at < tick { Int(at) } else { at + 1 })
+  start = trace.loop_start.map(it => min(if it > tick { it - 1 } else { it }, ticks.size - 1))
+  made_of(trace, ticks, start)
+}
+
+// A trace that has the values of just these ticks, and no splits.
+fn made_of(trace: Trace, ticks: [Int], loop_start: Int?) -> Trace {
   signals = trace.signals.map(signal => {
-    var rest = Signal { name: signal.name }
-    for tick in start..trace.length { rest.values[tick - start] = signal.values[tick] }
-    rest
+    var made = Signal { name: signal.name }
+    for at, tick in ticks { made.values[at] = signal.values[tick] }
+    made
   })
 
-  Trace { length: trace.length - start, signals }
+  Trace { length: ticks.size, signals, loop_start }
 }
 
 // Shortens the trace and clears its ticks, for as long as it `still_works`.
 fn simplify(take trace: Trace, still_works: fn(Trace) -> Bool) -> Trace {
-  while trace.length > 1 and still_works(Trace { ..copy trace, length: trace.length - 1 }) {
-    trace.length -= 1
-  }
+  loop {
+    before = copy trace
 
-  for row in 0..trace.signals.size {
-    for tick in reverse 0..max_ticks {
-      if not trace.signals[row].values[tick] { continue }
-      trace.signals[row].flip(tick)
-      if not still_works(trace) { trace.signals[row].flip(tick) }
+    // A trace that ends is only cut short, but a loop may need its end and not its middle.
+    for tick in reverse 0..before.length {
+      if trace.length == 1 { break }
+      shorter = without_tick(trace, tick)
+      if still_works(shorter) { trace = shorter } else if trace.loop_start is none { break }
     }
-  }
 
-  trace
+    for row in 0..trace.signals.size {
+      for tick in reverse 0..trace.length {
+        if not trace.signals[row].values[tick] { continue }
+        trace.signals[row].flip(tick)
+        if not still_works(trace) { trace.signals[row].flip(tick) }
+      }
+    }
+
+    if trace.loop_start is none or trace == before { return trace }
+  }
 }

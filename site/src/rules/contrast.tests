@@ -1,15 +1,59 @@
-import ./helpers { random_formula, trace_of }
+import ./helpers { random_formula, random_repeating_trace, repeating, trace_of }
 import ./parser { parse }
 
 fn found(first: Str, second: Str) -> Text {
   trace = tell_apart(parse(first), parse(second), ["a", "b"]) else return "nothing"
-  "{trace.length} ticks, a={trace.signals[0].picture()} b={trace.signals[1].picture()}"
+  ending = trace.loop_start.map(start => ", from {start}") else ""
+  "{trace.length} ticks, a={trace.signals[0].picture()} b={trace.signals[1].picture()}{ending}"
 }
 
 expect found("within 4 a", "within 5 a") == "6 ticks, a=.....# b="
-expect found("G (a -> within 5 b)", "G (a -> F b)") == "6 ticks, a=# b="
 expect found("within 40 a", "within 41 a") == "42 ticks, a={".".repeat(41)}# b="
 expect found("not within 3 a", "throughout 3 not a") == "nothing"
+expect found("not G b", "F not b") == "nothing"
+
+// A trace that ends is best, even if a loop would be shorter.
+expect found("G (a -> within 5 b)", "F b") == "7 ticks, a=# b=......#"
+
+expect found("throughout 20 (a iff next not a)", "a and not a")
+  == "22 ticks, a={"#.".repeat(10)}# b="
+
+// A difference with undecided is still found, if there's no better.
+expect found("a or not a", "X a or not X a") == "1 ticks, a= b="
+
+test "two requirements that no ending sets against each other get a short trace that repeats" {
+  (first, second, most_ticks) = each(
+    ("G F b", "F G b", 4),
+    ("G (a -> F b)", "G (b -> F a)", 4),
+    ("a U b", "(a U b) or G a", 4),
+    ("G (a -> within 5 b)", "G (a -> F b)", 7),
+    ("G (a -> within 60 b)", "G (a -> F b)", 62),
+  )
+
+  trace = tell_apart(parse(first), parse(second), ["a", "b"]) else panic("nothing was found")
+  expect trace.loop_start is not none and trace.length <= most_ticks
+  verdicts = [first, second].map(text => judge(parse(text), trace)[0])
+  expect verdicts.has(:holds) and verdicts.has(:failed)
+  expect trace.signals.sum(signal => signal.values.count(value => value)) <= 2
+}
+
+test "a known trace is tried with and without a loop, whichever it has" {
+  (burst, pattern) = ("G[0,9] a and G[10,19] !a and F[20,20] a", "##########..........")
+  (ends, repeats) = (trace_of("{pattern}#"), repeating(0, pattern))
+  expect tell_apart(parse(burst), parse("a and !a"), ["a", "b"], known: [repeats]) == ends
+  expect tell_apart(parse("G F ({burst})"), parse("F G ({burst})"), ["a", "b"], known: [ends])
+      is some(trace)
+    and trace.loop_start == 0
+    and trace.length == 20
+}
+
+test "moving a tick of a repeating trace to tick 0 keeps its verdict" (seed: u64) {
+  var rng = random.new(seed)
+  (formula, trace) = (random_formula(edit rng, 4), random_repeating_trace(edit rng))
+  for tick, verdict in judge(formula, trace) {
+    expect judge(formula, starting_at(trace, tick))[0] == verdict
+  }
+}
 
 test "a trace that's found does tell the two apart" {
   var rng = random.new(u64(each(0..12)))
