@@ -43,7 +43,7 @@ pub fn put_on_board(trace: Trace) {
   pad.change(sketch => sketch.trace = copy trace)
   playhead.move_to(0)
   playhead.select(playhead.requirement, [])
-  Window.scroll_into_view("ruler")
+  Window.scroll_into_view("board-top")
 }
 
 pub view Examples() {

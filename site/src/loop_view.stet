@@ -2,8 +2,8 @@
 import icons { Icon }
 import ./drawing
 import ./lane { Bar, position }
-import ./playhead
 import ./rules/signal { Span }
+import ./strips { bring_into_sight }
 
 pub view LoopLane(start: Int) {
   live last = drawing.trace.length - 1
@@ -22,7 +22,7 @@ pub view LoopLane(start: Int) {
     event.stop_propagation()
     event.prevent_default()
     drawing.set_loop(wanted)
-    playhead.bring_into_sight(wanted)
+    bring_into_sight(wanted, drawing.trace.length)
   }
 
   <div class="track-label">"Loop"</div>

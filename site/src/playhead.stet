@@ -1,10 +1,10 @@
 // Which verdict is being explained: that of one part of one requirement, at one tick.
-import page
 import ./drawing
 import ./pad
 import ./rules/evidence { Evidence }
 import ./rules/notebook { RequirementId }
 import ./rules/parts { parts_of }
+import ./strips { bring_into_sight }
 
 var wanted_tick = 0
 var wanted_id: RequirementId = pad.requirement_ids[0]
@@ -42,17 +42,7 @@ task follow_requirement {
 
 pub fn move_to(target: Int) {
   drag_to(target)
-  bring_into_sight(@tick)
-}
-
-// A board that's too wide is scrolled by the same share as the tick is along it, which keeps that
-// in sight. Window.scroll_into_view would scroll the page up to the ruler as well.
-pub fn bring_into_sight(target: Int) {
-  if (page.rect(".board"), page.rect("#board-scroll")) is (some(board), some(frame)) {
-    share = F64(target) / F64(max(drawing.trace.length - 1, 1))
-    left = (share * (board.width - frame.width)).round().to_int() else panic("widths are finite")
-    Window.scroll("board-scroll", left, 0)
-  }
+  bring_into_sight(@tick, drawing.trace.length)
 }
 
 // The board has to stay still under the pointer.

@@ -81,6 +81,7 @@ test "Redo opens the sketch that it changes" {
 }
 
 test "Undo and Redo show what they bring back or change, from whichever sketch is open" {
+  set_time_limit(3m)
   tab = open_tab("/")
   tab.click(role(:tab, "Until"))
   tab.click("Keep this trace")

@@ -1,13 +1,24 @@
 /* The board sets --ticks, --playhead and --loop, and each bar sets --from and --to. */
-.board-scroll { overflow-x: auto; container-type: inline-size; }
-
 .board {
   --label-width: clamp(12rem, 23cqw, 18rem);
   --beyond-width: 3.2rem;
   --tick: calc(100% / var(--ticks));
-  min-width: calc(var(--label-width) + var(--ticks) * 9px + var(--beyond-width));
-  padding-block: 0.6rem;
+  container-type: inline-size;
+  isolation: isolate;
 }
+
+.strip { overflow: auto hidden; background: var(--paper); }
+.strip:not(.board-scroll) { scrollbar-width: none; }
+.rows { min-width: calc(var(--label-width) + var(--ticks) * 9px + var(--beyond-width)); }
+#signals { border-bottom: 1px solid var(--border); }
+#ruler .rows { padding-top: 0.6rem; }
+#signals .rows, #requirements .rows { padding-bottom: 0.6rem; }
+
+/* The ruler stays in sight, and the signals too if they fit. What gets the focus keeps clear of them. */
+#ruler { position: sticky; top: 0; z-index: 3; }
+.pins-signals #signals { position: sticky; top: var(--ruler-height); z-index: 2; }
+#signals *, #requirements * { scroll-margin-top: var(--ruler-height); }
+.pins-signals #requirements * { scroll-margin-top: calc(var(--ruler-height) + var(--signals-height)); }
 
 /* The future gets whatever room a short trace leaves. */
 .track {
@@ -104,13 +115,15 @@
 
 .loop-marker {
   inset-block: 0 0.25rem;
-  display: grid;
-  place-content: center;
-  overflow: clip;
+  display: flex;
+  justify-content: center;
+  align-items: center;
   border-radius: 0 0 0 6px;
   background: var(--loop-ink);
   color: var(--paper);
 }
+
+.loop-marker svg { max-width: 100%; }
 
 /* A signal is drawn as a waveform. */
 .signal .lane { height: 2.9rem; }
@@ -120,7 +133,7 @@
 .stretch.high { border: 2px solid var(--ink); border-bottom: 0; border-radius: 3px 3px 0 0; background: var(--ink-wash); }
 
 /* A requirement and its parts. */
-.requirement { margin-top: 0.6rem; border-top: 1px solid var(--border); }
+.requirement + .requirement { margin-top: 0.6rem; border-top: 1px solid var(--border); }
 
 .requirement > header {
   position: sticky;
