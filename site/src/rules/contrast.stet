@@ -118,9 +118,10 @@ fn ended(trace: Trace) -> List<Trace> {
   [Trace { ..trace, loop_start: none }, made_of(trace, unrolled, none)]
 }
 
-// The same drawing with each loop that it could have.
+// The same drawing repeated whole, with its last tick held, and with any loop of its own.
 fn looped(trace: Trace) -> List<Trace> {
-  List.filled_by(trace.length, start => Trace { ..trace, loop_start: start })
+  starts = [some(0), some(trace.length - 1), trace.loop_start]
+  starts.filter_map(start => Trace { ..trace, loop_start: try start })
 }
 
 // A start that's inside the loop turns the loop round, so the run goes on as it would have.

@@ -1,7 +1,8 @@
 // Works out a formula's track from the tracks of its parts.
 import ./formula { Formula, Infix, Prefix }
 import ./meaning { is_exact, is_track_of }
-import ./timeline { Timeline, horizon_of }
+import ./signal { Edge }
+import ./timeline { Timeline, horizon_of, tick_of }
 import ./trace { Trace }
 import ./verdict { Verdict, both, either, opposite, verdict_at, verdict_of, verdict_then }
 
@@ -53,17 +54,32 @@ fn seek(
   first: Size,
   last: Size,
 ) -> Verdict {
-  require decisive != :undecided and first <= last
+  require decisive != :undecided and first <= last and track.size == timeline.length
   claim (result == decisive)
     == any t in first..=last { verdict_then(track, timeline, t) == decisive }
   claim (result == opposite(decisive))
     == every t in first..=last { verdict_then(track, timeline, t) == opposite(decisive) }
 
+  // These times cover some ticks up to the last one, and then perhaps some from the loop's start.
+  from = timeline.tick_at(first)
+  to = from + last + 1 - first
+  before_end = scan(decisive, track, from, min(to, track.size))
+  if before_end == decisive or to <= track.size { return before_end }
+  start = timeline.loop_start else return :undecided
+  after_end = scan(decisive, track, start, min(start + to - track.size, from))
+  if after_end == opposite(decisive) { before_end } else { after_end }
+}
+
+// The same for the drawn ticks from `from` up to `to`. Most of judging is spent here.
+fn scan(decisive: Verdict, track: [Verdict], from: Edge, to: Edge) -> Verdict {
+  require decisive != :undecided and to <= track.size
+  claim (result == decisive) == any t in from..to { track[t] == decisive }
+  claim (result == opposite(decisive)) == every t in from..to { track[t] == opposite(decisive) }
+
   var is_open = false
-  for time in first..min(last + 1, timeline.horizon(first)) {
-    verdict = verdict_at(track, timeline, time)
-    if verdict == decisive { return decisive }
-    if verdict == :undecided { is_open = true }
+  for tick in from..to {
+    if track[tick] == decisive { return decisive }
+    if track[tick] == :undecided { is_open = true }
   }
 
   if is_open { :undecided } else { opposite(decisive) }

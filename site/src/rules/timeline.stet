@@ -1,14 +1,14 @@
 // Which drawn tick each time falls on. Time counts up from 0 forever, and until the trace's last
 // tick the two are the same. After that, a trace that repeats goes back to its loop's start. On one
 // that ends, the tick just past the end stands for all the time that's left.
-import ./signal { Span, Tick }
+import ./signal { Edge, Span, Tick }
 import ./trace { Length }
 
 pub data Timeline { length: Length, loop_start: Tick? } where (loop_start else 0) < length
 
 pub fn Timeline.repeats(self) -> Bool { @loop_start is not none }
 
-pub fn Timeline.tick_at(self, time: Size) -> Size {
+pub fn Timeline.tick_at(self, time: Size) -> Edge {
   claim result == tick_of(self, time)
 
   if time < @length { return time }

@@ -37,7 +37,8 @@ pub table either(left: Verdict, right: Verdict) -> Verdict {
 pub fn verdict_at(track: [Verdict], timeline: Timeline, time: Size) -> Verdict {
   claim result == verdict_then(track, timeline, time)
 
-  track.get(timeline.tick_at(time)) else :undecided
+  tick = timeline.tick_at(time)
+  if tick < track.size { track[tick] } else { :undecided }
 }
 
 pub spec fn verdict_then(track: [Verdict], timeline: Timeline, time: Int) -> Verdict {
