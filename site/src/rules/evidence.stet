@@ -2,13 +2,15 @@
 // them, the verdict stays the same.
 import ./formula { Formula, Infix, Interval, Prefix }
 import ./judge { judge_infix }
-import ./parts { Part, are_judged, marked_spans }
+import ./parts { Part, are_judged, are_laid_out, marked_spans }
 import ./relevance {
   is_ground, is_needed_by, is_traced, is_absent, prefix_rests_on, rests_on, rests_on_left,
   rests_on_right,
 }
+import ./repeating { a_track_is_always_exact }
 import ./signal { Span, covers }
-import ./timeline { Timeline, tick_of }
+import ./timeline { Timeline, the_horizon_is_far_enough, tick_of }
+import ./trace { Trace }
 import ./verdict { Verdict, verdict_at, verdict_then }
 
 const no_ticks = Span { from: 0, to: 0 }
@@ -109,8 +111,14 @@ fn mark_span(edit marks: List<Bool>, timeline: Timeline, times: Span) {
   }
 
   for time in times.from..min(times.to, timeline.horizon(times.from)) {
+    invariant every at, mark in marks {
+      mark == ((old marks)[at] or any done in times.from..time { tick_of(timeline, done) == at })
+    }
+
     marks[timeline.tick_at(time)] = true
   }
+
+  proof the_horizon_is_far_enough(timeline, times)
 }
 
 pub fn Evidence.on_row(self, row: Int) -> List<Span> {
@@ -158,6 +166,7 @@ pub fn grounds(parts: [Part], row: Int, tick: Int) -> List<Span> {
     :infix(operator, _, _) => {
       (left, right) = (parts[part.operand_rows[0]].track[..], parts[part.operand_rows[1]].track[..])
       if operator == :until {
+        proof an_until_follows_from_its_sides(parts, row)
         return until_grounds(part.track[tick], left, right, part.timeline, tick)
       }
 
@@ -167,6 +176,27 @@ pub fn grounds(parts: [Part], row: Int, tick: Int) -> List<Span> {
         :neither => [Span.at(tick), Span.at(tick)]
       }
     }
+  }
+}
+
+proof fn an_until_follows_from_its_sides(parts: [Part], row: Int) {
+  require 0 <= row < parts.size
+  require parts[row].formula is :infix(:until, _, _) and parts[row].operand_rows.size >= 2
+  require 0 <= parts[row].operand_rows[0] < parts.size
+    and 0 <= parts[row].operand_rows[1] < parts.size
+
+  spec part = parts[row]
+  spec left = parts[part.operand_rows[0]]
+  spec right = parts[part.operand_rows[1]]
+  claim every trace: Trace {
+    if are_laid_out(parts, trace) {
+      every tick, verdict in part.track {
+        verdict == judge_infix(:until, left.track, right.track, part.timeline, tick)
+      }
+    }
+  } by {
+    a_track_is_always_exact(left.track, left.formula, trace)
+    a_track_is_always_exact(right.track, right.formula, trace)
   }
 }
 
@@ -238,6 +268,7 @@ fn first_time_with(verdict: Verdict, track: [Verdict], timeline: Timeline, times
     if verdict_at(track, timeline, time) == verdict { return time }
   }
 
+  proof the_horizon_is_far_enough(timeline, times)
   times.to
 }
 

@@ -1,86 +1,159 @@
 // The harm that must never happen is a verdict that the future could overturn. This file states the
 // ordinary two-valued meaning of a formula on a run that never ends, and proves that a verdict of
-// holds or fails is right on every run that begins with the trace.
+// holds or fails is right on every run that follows the trace, and its loop if it has one.
 import ./formula { Formula }
 import ./judge { judge }
 import ./meaning { is_confirmed, is_drawn, is_refuted }
+import ./repeating { furthest, is_seen_before_the_horizon, recurs }
+import ./timeline { Time, tick_of }
 import ./trace { Trace }
 
-// `run` gives each signal's value at each tick, forever.
-spec fn is_true(formula: Formula, run: fn(Text, Int) -> Bool, tick: Int) -> Bool {
+// A run says of each signal, and of each formula, whether it's true at each tick, forever. This is
+// whether what it says of the formula and its parts is what they ordinarily mean. Its signals are
+// free, and they settle the rest. The prover takes no recursion inside an endless `every`, so the
+// meaning is a condition on a run, and not a function of its signals.
+spec fn gives_meaning_to(run: fn(Formula, Int) -> Bool, formula: Formula) -> Bool {
+  (every now: Time { run(formula, now.tick) == is_true(formula, run, now.tick) })
+    and match formula {
+      :signal(_) => true
+      :prefix(_, p) => gives_meaning_to(run, p)
+      :infix(_, p, q) => gives_meaning_to(run, p) and gives_meaning_to(run, q)
+    }
+}
+
+spec fn is_true(formula: Formula, run: fn(Formula, Int) -> Bool, tick: Int) -> Bool {
   match formula {
-    :signal(name) => run(name, tick)
-    :prefix(:negation, p) => not is_true(p, run, tick)
-    :prefix(:next, p) => is_true(p, run, tick + 1)
-    :prefix(:always, p) => every t: Int { t < tick or is_true(p, run, t) }
-    :prefix(:eventually, p) => any t: Int { t >= tick and is_true(p, run, t) }
-    :prefix(:within(i), p) => any t in tick + i.first..=tick + i.last { is_true(p, run, t) }
-    :prefix(:throughout(i), p) => every t in tick + i.first..=tick + i.last { is_true(p, run, t) }
-    :infix(:both, p, q) => is_true(p, run, tick) and is_true(q, run, tick)
-    :infix(:either, p, q) => is_true(p, run, tick) or is_true(q, run, tick)
-    :infix(:implies, p, q) => not is_true(p, run, tick) or is_true(q, run, tick)
-    :infix(:iff, p, q) => is_true(p, run, tick) == is_true(q, run, tick)
-    :infix(:until, p, q) => any goal: Int {
-      goal >= tick and is_true(q, run, goal) and every t in tick..goal { is_true(p, run, t) }
+    :signal(_) => run(formula, tick)
+    :prefix(:negation, p) => not run(p, tick)
+    :prefix(:next, p) => run(p, tick + 1)
+    :prefix(:always, p) => every t: Time { t.tick < tick or run(p, t.tick) }
+    :prefix(:eventually, p) => any t: Time { t.tick >= tick and run(p, t.tick) }
+    :prefix(:within(i), p) => any t in tick + i.first..=tick + i.last { run(p, t) }
+    :prefix(:throughout(i), p) => every t in tick + i.first..=tick + i.last { run(p, t) }
+    :infix(:both, p, q) => run(p, tick) and run(q, tick)
+    :infix(:either, p, q) => run(p, tick) or run(q, tick)
+    :infix(:implies, p, q) => not run(p, tick) or run(q, tick)
+    :infix(:iff, p, q) => run(p, tick) == run(q, tick)
+    :infix(:until, p, q) => any goal: Time {
+      goal.tick >= tick and run(q, goal.tick) and every t in tick..goal.tick { run(p, t) }
     }
   }
 }
 
-spec fn begins_with(run: fn(Text, Int) -> Bool, trace: Trace) -> Bool {
+// Whether the run's signals begin with the drawn ticks. If the trace has a loop, each later tick
+// also has to be like the one that's a loop's length before it.
+spec fn follows(run: fn(Formula, Int) -> Bool, trace: Trace) -> Bool {
   every name: Text {
-    every tick in 0..trace.length { not is_drawn(trace, name, tick, not run(name, tick)) }
+    (every tick in 0..trace.length {
+      not is_drawn(trace, name, tick, not run(:signal(name), tick))
+    })
+      and if trace.loop_start is some(start) {
+        every t: Time {
+          t.tick < trace.length
+            or run(:signal(name), t.tick) == run(:signal(name), t.tick - (trace.length - start))
+        }
+      }
   }
 }
 
 pub proof fn no_future_overturns_a_verdict(
   formula: Formula,
   trace: Trace,
-  run: fn(Text, Int) -> Bool,
+  run: fn(Formula, Int) -> Bool,
 ) {
-  require begins_with(run, trace)
+  require follows(run, trace) and gives_meaning_to(run, formula)
   claim if judge(formula, trace) returns track {
     every tick, verdict in track {
-      verdict == :undecided or (verdict == :holds) == is_true(formula, run, tick)
+      verdict == :undecided or (verdict == :holds) == run(formula, tick)
     }
   }
 
   prove every tick in 0..trace.length { is_borne_out(formula, trace, run, tick) } by {
-    bear_out(formula, trace, run, tick)
+    bear_out(formula, trace, run, Time { tick })
   }
 }
 
 spec fn is_borne_out(
   formula: Formula,
   trace: Trace,
-  run: fn(Text, Int) -> Bool,
+  run: fn(Formula, Int) -> Bool,
   tick: Int,
 ) -> Bool {
-  if is_true(formula, run, tick) {
+  if run(formula, tick) {
     not is_refuted(formula, trace, tick)
   } else {
     not is_confirmed(formula, trace, tick)
   }
 }
 
-proof fn bear_out(formula: Formula, trace: Trace, run: fn(Text, Int) -> Bool, tick: Int) {
-  require begins_with(run, trace)
-  claim is_borne_out(formula, trace, run, tick)
+proof fn bear_out(formula: Formula, trace: Trace, run: fn(Formula, Int) -> Bool, now: Time) {
+  require follows(run, trace) and gives_meaning_to(run, formula) and now.tick >= 0
+  claim is_borne_out(formula, trace, run, now.tick)
 
+  spec tick = now.tick
+  prove run(formula, tick) == is_true(formula, run, tick)
   match formula {
-    :signal(_) => {}
-    :prefix(_, p) => {
-      prove every t in tick..trace.length { is_borne_out(p, trace, run, t) } by {
+    :signal(name) => a_run_repeats(run, trace, name, now)
+    :prefix(operator, p) => {
+      prove every t: Time {
+        if t.tick >= tick {
+          is_borne_out(p, trace, run, t.tick) and is_seen_before_the_horizon(p, trace, tick, t.tick)
+        }
+      } by {
         bear_out(p, trace, run, t)
-      }
-    }
-    :infix(_, p, q) => {
-      prove every t in tick..trace.length { is_borne_out(p, trace, run, t) } by {
-        bear_out(p, trace, run, t)
+        recurs(p, trace, tick, t.tick)
       }
 
-      prove every t in tick..trace.length { is_borne_out(q, trace, run, t) } by {
-        bear_out(q, trace, run, t)
+      prove every t in tick..tick + furthest {
+        is_borne_out(p, trace, run, t)
+          and if run(p, t) {
+            is_true(:prefix(:eventually, p), run, tick)
+          } else {
+            not is_true(:prefix(:always, p), run, tick)
+          }
+      } by {
+        bear_out(p, trace, run, Time { tick: t })
       }
+
+      prove is_borne_out(formula, trace, run, tick) by { cases operator }
     }
+    :infix(operator, p, q) => {
+      prove every t: Time {
+        if t.tick >= tick {
+          is_borne_out(q, trace, run, t.tick) and is_seen_before_the_horizon(q, trace, tick, t.tick)
+        }
+      } by {
+        bear_out(q, trace, run, t)
+        recurs(q, trace, tick, t.tick)
+      }
+
+      prove every t in tick..tick + furthest {
+        is_borne_out(p, trace, run, t)
+          and is_borne_out(q, trace, run, t)
+          and if run(q, t) and (every before in tick..t { run(p, before) }) {
+            is_true(:infix(:until, p, q), run, tick)
+          }
+      } by {
+        bear_out(p, trace, run, Time { tick: t })
+        bear_out(q, trace, run, Time { tick: t })
+      }
+
+      prove is_borne_out(formula, trace, run, tick) by { cases operator }
+    }
+  }
+}
+
+proof fn a_run_repeats(run: fn(Formula, Int) -> Bool, trace: Trace, name: Text, now: Time) {
+  require follows(run, trace) and now.tick >= 0
+  claim not is_drawn(
+    trace,
+    name,
+    tick_of(trace.timeline(), now.tick),
+    not run(:signal(name), now.tick),
+  )
+  decreases now.tick
+
+  if now.tick >= trace.length and trace.loop_start is some(start) {
+    a_run_repeats(run, trace, name, Time { tick: now.tick - (trace.length - start) })
   }
 }

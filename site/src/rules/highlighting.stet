@@ -7,6 +7,7 @@ import ./parts { Part, are_laid_out, is_laid_out }
 import ./relevance {
   is_absent, is_first, prefix_rests_on, rests_on, rests_on_left, rests_on_right, rests_on_tick,
 }
+import ./repeating { a_track_is_always_exact, furthest, only_the_tick_matters }
 import ./timeline { Timeline, horizon_of, tick_of }
 import ./trace { Trace }
 import ./verdict { Verdict, verdict_then }
@@ -86,13 +87,16 @@ proof fn marked_verdicts_stay(
     :signal(_) => {}
     :prefix(operator, p) => {
       below = part.operand_rows[0]
-      prove every at in 0..a.length {
+      prove every at in 0..furthest {
         if prefix_rests_on(operator, parts[below].track, a.timeline(), tick, at) {
           agree(p, a, b, at)
         }
       } by {
+        spec drawn = tick_of(a.timeline(), at)
         prove rests_on(parts, row, tick, 0, at)
-        marked_verdicts_stay(parts, evidence, a, b, below, at)
+        prove rests_on_tick(parts, row, tick, 0, drawn)
+        if drawn < a.length { marked_verdicts_stay(parts, evidence, a, b, below, drawn) }
+        agreement_repeats(p, a, b, at)
       }
 
       prefix_stays(operator, p, parts[below].track, a, b, tick)
@@ -100,25 +104,43 @@ proof fn marked_verdicts_stay(
     :infix(operator, p, q) => {
       (first, second) = (part.operand_rows[0], part.operand_rows[1])
       (verdict, left, right) = (part.track[tick], parts[first].track, parts[second].track)
-      prove every at in 0..a.length {
+      prove every at in 0..furthest {
         if rests_on_left(operator, verdict, left, right, a.timeline(), tick, at) {
           agree(p, a, b, at)
         }
       } by {
-        marked_verdicts_stay(parts, evidence, a, b, first, at)
+        spec drawn = tick_of(a.timeline(), at)
+        prove rests_on(parts, row, tick, 0, at)
+        prove rests_on_tick(parts, row, tick, 0, drawn)
+        if drawn < a.length { marked_verdicts_stay(parts, evidence, a, b, first, drawn) }
+        agreement_repeats(p, a, b, at)
       }
 
-      prove every at in 0..a.length {
+      prove every at in 0..furthest {
         if rests_on_right(operator, verdict, left, right, a.timeline(), tick, at) {
           agree(q, a, b, at)
         }
       } by {
-        marked_verdicts_stay(parts, evidence, a, b, second, at)
+        spec drawn = tick_of(a.timeline(), at)
+        prove rests_on(parts, row, tick, 1, at)
+        prove rests_on_tick(parts, row, tick, 1, drawn)
+        if drawn < a.length { marked_verdicts_stay(parts, evidence, a, b, second, drawn) }
+        agreement_repeats(q, a, b, at)
       }
 
       infix_stays(operator, p, q, verdict, left, right, a, b, tick)
     }
   }
+}
+
+proof fn agreement_repeats(formula: Formula, a: Trace, b: Trace, time: Int) {
+  require a.timeline() == b.timeline() and time >= 0
+  require tick_of(a.timeline(), time) == a.length
+    or agree(formula, a, b, tick_of(a.timeline(), time))
+  claim agree(formula, a, b, time)
+
+  only_the_tick_matters(formula, a, time)
+  only_the_tick_matters(formula, b, time)
 }
 
 proof fn prefix_stays(
@@ -130,15 +152,22 @@ proof fn prefix_stays(
   tick: Int,
 ) {
   require is_track_of(track, p, a) and a.timeline() == b.timeline() and 0 <= tick < a.length
-  require every at in 0..a.length {
+  require every at in 0..furthest {
     if prefix_rests_on(operator, track, a.timeline(), tick, at) { agree(p, a, b, at) }
   }
 
   claim agree(:prefix(operator, p), a, b, tick)
 
   spec from = if operator is (:within(i) | :throughout(i)) { tick + i.first } else { tick }
-  has_a_first(:holds, track, a.timeline(), from, horizon_of(a.timeline(), from))
-  has_a_first(:failed, track, a.timeline(), from, horizon_of(a.timeline(), from))
+  spec to = if operator is (:within(i) | :throughout(i)) {
+    tick + i.last + 1
+  } else {
+    horizon_of(a.timeline(), tick)
+  }
+
+  a_track_is_always_exact(track, p, a)
+  has_a_first(:holds, track, a.timeline(), from, to)
+  has_a_first(:failed, track, a.timeline(), from, to)
   prove agree(:prefix(operator, p), a, b, tick) by { cases operator }
 }
 
@@ -156,16 +185,18 @@ proof fn infix_stays(
   require is_track_of(left, p, a) and is_track_of(right, q, a)
   require a.timeline() == b.timeline() and 0 <= tick < a.length
   require is_exact(verdict, :infix(operator, p, q), a, tick)
-  require every at in 0..a.length {
+  require every at in 0..furthest {
     if rests_on_left(operator, verdict, left, right, a.timeline(), tick, at) { agree(p, a, b, at) }
   }
 
-  require every at in 0..a.length {
+  require every at in 0..furthest {
     if rests_on_right(operator, verdict, left, right, a.timeline(), tick, at) { agree(q, a, b, at) }
   }
 
   claim agree(:infix(operator, p, q), a, b, tick)
 
+  a_track_is_always_exact(left, p, a)
+  a_track_is_always_exact(right, q, a)
   if operator == :until {
     has_a_first(:holds, right, a.timeline(), tick, horizon_of(a.timeline(), tick))
     has_a_first(:failed, left, a.timeline(), tick, horizon_of(a.timeline(), tick))

@@ -1,8 +1,9 @@
 // Works out a formula's track from the tracks of its parts.
 import ./formula { Formula, Infix, Prefix }
 import ./meaning { is_exact, is_track_of }
+import ./repeating { a_track_is_always_exact }
 import ./signal { Edge }
-import ./timeline { Timeline, horizon_of, tick_of }
+import ./timeline { Timeline, horizon_of, times_cover_two_runs }
 import ./trace { Trace }
 import ./verdict { Verdict, both, either, opposite, verdict_at, verdict_of, verdict_then }
 
@@ -17,10 +18,17 @@ pub fn judge(formula: Formula, trace: Trace) -> List<Verdict> {
     :signal(name) => List.filled_by(trace.length, tick => verdict_of(trace.value(name, tick)))
     :prefix(operator, operand) => {
       track = judge(operand, trace)
+      proof a_track_is_always_exact(track, operand, trace)
+      prove every tick in 0..trace.length {
+        is_exact(judge_prefix(operator, track, timeline, tick), formula, trace, tick)
+      }
+
       List.filled_by(trace.length, tick => judge_prefix(operator, track, timeline, tick))
     }
     :infix(operator, p, q) => {
       (left, right) = (judge(p, trace), judge(q, trace))
+      proof a_track_is_always_exact(left, p, trace)
+      proof a_track_is_always_exact(right, q, trace)
       prove every tick in 0..trace.length {
         is_exact(judge_infix(operator, left, right, timeline, tick), formula, trace, tick)
       }
@@ -63,6 +71,7 @@ fn seek(
   // These times cover some ticks up to the last one, and then perhaps some from the loop's start.
   from = timeline.tick_at(first)
   to = from + last + 1 - first
+  proof times_cover_two_runs(timeline, first, last, from, to)
   before_end = scan(decisive, track, from, min(to, track.size))
   if before_end == decisive or to <= track.size { return before_end }
   start = timeline.loop_start else return :undecided

@@ -29,25 +29,24 @@ pub spec fn is_drawn(trace: Trace, name: Str, tick: Int, value: Bool) -> Bool {
 pub spec fn is_confirmed(formula: Formula, trace: Trace, time: Int) -> Bool {
   claim if result { time < trace.length or trace.timeline().repeats() }
 
-  tick = tick_of(trace.timeline(), time)
-  horizon = horizon_of(trace.timeline(), tick)
+  horizon = horizon_of(trace.timeline(), time)
   match formula {
-    :signal(name) => is_drawn(trace, name, tick, true)
-    :prefix(:negation, p) => is_refuted(p, trace, tick)
-    :prefix(:next, p) => is_confirmed(p, trace, tick + 1)
-    :prefix(:always, p) => every t in tick..horizon { is_confirmed(p, trace, t) }
-    :prefix(:eventually, p) => any t in tick..horizon { is_confirmed(p, trace, t) }
-    :prefix(:within(i), p) => any t in tick + i.first..=tick + i.last { is_confirmed(p, trace, t) }
-    :prefix(:throughout(i), p) => every t in tick + i.first..=tick + i.last {
+    :signal(name) => is_drawn(trace, name, tick_of(trace.timeline(), time), true)
+    :prefix(:negation, p) => is_refuted(p, trace, time)
+    :prefix(:next, p) => is_confirmed(p, trace, time + 1)
+    :prefix(:always, p) => every t in time..horizon { is_confirmed(p, trace, t) }
+    :prefix(:eventually, p) => any t in time..horizon { is_confirmed(p, trace, t) }
+    :prefix(:within(i), p) => any t in time + i.first..=time + i.last { is_confirmed(p, trace, t) }
+    :prefix(:throughout(i), p) => every t in time + i.first..=time + i.last {
       is_confirmed(p, trace, t)
     }
-    :infix(:both, p, q) => is_confirmed(p, trace, tick) and is_confirmed(q, trace, tick)
-    :infix(:either, p, q) => is_confirmed(p, trace, tick) or is_confirmed(q, trace, tick)
-    :infix(:implies, p, q) => is_refuted(p, trace, tick) or is_confirmed(q, trace, tick)
-    :infix(:iff, p, q) => (is_confirmed(p, trace, tick) and is_confirmed(q, trace, tick))
-      or (is_refuted(p, trace, tick) and is_refuted(q, trace, tick))
-    :infix(:until, p, q) => any goal in tick..horizon {
-      is_confirmed(q, trace, goal) and every t in tick..goal { is_confirmed(p, trace, t) }
+    :infix(:both, p, q) => is_confirmed(p, trace, time) and is_confirmed(q, trace, time)
+    :infix(:either, p, q) => is_confirmed(p, trace, time) or is_confirmed(q, trace, time)
+    :infix(:implies, p, q) => is_refuted(p, trace, time) or is_confirmed(q, trace, time)
+    :infix(:iff, p, q) => (is_confirmed(p, trace, time) and is_confirmed(q, trace, time))
+      or (is_refuted(p, trace, time) and is_refuted(q, trace, time))
+    :infix(:until, p, q) => any goal in time..horizon {
+      is_confirmed(q, trace, goal) and every t in time..goal { is_confirmed(p, trace, t) }
     }
   }
 }
@@ -56,26 +55,25 @@ pub spec fn is_confirmed(formula: Formula, trace: Trace, time: Int) -> Bool {
 pub spec fn is_refuted(formula: Formula, trace: Trace, time: Int) -> Bool {
   claim if result { time < trace.length or trace.timeline().repeats() }
 
-  tick = tick_of(trace.timeline(), time)
-  horizon = horizon_of(trace.timeline(), tick)
+  horizon = horizon_of(trace.timeline(), time)
   match formula {
-    :signal(name) => is_drawn(trace, name, tick, false)
-    :prefix(:negation, p) => is_confirmed(p, trace, tick)
-    :prefix(:next, p) => is_refuted(p, trace, tick + 1)
-    :prefix(:always, p) => any t in tick..horizon { is_refuted(p, trace, t) }
-    :prefix(:eventually, p) => every t in tick..horizon { is_refuted(p, trace, t) }
-    :prefix(:within(i), p) => every t in tick + i.first..=tick + i.last { is_refuted(p, trace, t) }
-    :prefix(:throughout(i), p) => any t in tick + i.first..=tick + i.last {
+    :signal(name) => is_drawn(trace, name, tick_of(trace.timeline(), time), false)
+    :prefix(:negation, p) => is_confirmed(p, trace, time)
+    :prefix(:next, p) => is_refuted(p, trace, time + 1)
+    :prefix(:always, p) => any t in time..horizon { is_refuted(p, trace, t) }
+    :prefix(:eventually, p) => every t in time..horizon { is_refuted(p, trace, t) }
+    :prefix(:within(i), p) => every t in time + i.first..=time + i.last { is_refuted(p, trace, t) }
+    :prefix(:throughout(i), p) => any t in time + i.first..=time + i.last {
       is_refuted(p, trace, t)
     }
-    :infix(:both, p, q) => is_refuted(p, trace, tick) or is_refuted(q, trace, tick)
-    :infix(:either, p, q) => is_refuted(p, trace, tick) and is_refuted(q, trace, tick)
-    :infix(:implies, p, q) => is_confirmed(p, trace, tick) and is_refuted(q, trace, tick)
-    :infix(:iff, p, q) => (is_confirmed(p, trace, tick) and is_refuted(q, trace, tick))
-      or (is_refuted(p, trace, tick) and is_confirmed(q, trace, tick))
-    :infix(:until, p, q) => (every t in tick..horizon { is_refuted(q, trace, t) })
-      or any stop in tick..horizon {
-        is_refuted(p, trace, stop) and every t in tick..=stop { is_refuted(q, trace, t) }
+    :infix(:both, p, q) => is_refuted(p, trace, time) or is_refuted(q, trace, time)
+    :infix(:either, p, q) => is_refuted(p, trace, time) and is_refuted(q, trace, time)
+    :infix(:implies, p, q) => is_confirmed(p, trace, time) and is_refuted(q, trace, time)
+    :infix(:iff, p, q) => (is_confirmed(p, trace, time) and is_refuted(q, trace, time))
+      or (is_refuted(p, trace, time) and is_confirmed(q, trace, time))
+    :infix(:until, p, q) => (every t in time..horizon { is_refuted(q, trace, t) })
+      or any stop in time..horizon {
+        is_refuted(p, trace, stop) and every t in time..=stop { is_refuted(q, trace, t) }
       }
   }
 }

@@ -2,6 +2,7 @@
 import ./formula { Formula }
 import ./judge { judge }
 import ./meaning { agree }
+import ./repeating { furthest }
 import ./trace { Trace }
 
 pub proof fn splitting_changes_no_verdict(formula: Formula, trace: Trace, row: Int, edge: Int) {
@@ -18,17 +19,24 @@ pub proof fn splitting_changes_no_verdict(formula: Formula, trace: Trace, row: I
 }
 
 proof fn only_values_matter(formula: Formula, a: Trace, b: Trace, tick: Int) {
-  require a.has_values_of(b)
+  require a.has_values_of(b) and tick >= 0
   claim agree(formula, a, b, tick)
 
   match formula {
     :signal(_) => {}
     :prefix(_, p) => {
-      prove every t in tick..a.length { agree(p, a, b, t) } by { only_values_matter(p, a, b, t) }
+      prove every t in tick..tick + furthest { agree(p, a, b, t) } by {
+        only_values_matter(p, a, b, t)
+      }
     }
     :infix(_, p, q) => {
-      prove every t in tick..a.length { agree(p, a, b, t) } by { only_values_matter(p, a, b, t) }
-      prove every t in tick..a.length { agree(q, a, b, t) } by { only_values_matter(q, a, b, t) }
+      prove every t in tick..tick + furthest { agree(p, a, b, t) } by {
+        only_values_matter(p, a, b, t)
+      }
+
+      prove every t in tick..tick + furthest { agree(q, a, b, t) } by {
+        only_values_matter(q, a, b, t)
+      }
     }
   }
 }
