@@ -36,6 +36,15 @@ pub proof fn highlights_are_enough(
   }
 }
 
+// On a trace that repeats, the mark that stands for the time past the end is never set.
+pub proof fn a_loop_lights_up_no_future(parts: [Part], trace: Trace, row: Int, tick: Int) {
+  require are_laid_out(parts, trace) and trace.loop_start is not none
+  require 0 <= row < parts.size and 0 <= tick < trace.length
+  claim if Evidence(parts, row, tick) returns evidence {
+    every below in 0..parts.size { not evidence.has(below, trace.length) }
+  }
+}
+
 // Whether `redrawn` is like the trace at each tick that's marked on a signal. Evidence.on_signal
 // claims to highlight just those.
 spec fn keeps_highlights(redrawn: Trace, trace: Trace, parts: [Part], evidence: Evidence) -> Bool {
