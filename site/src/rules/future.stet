@@ -114,8 +114,6 @@ proof fn bear_out(formula: Formula, trace: Trace, run: fn(Formula, Int) -> Bool,
       } by {
         bear_out(p, trace, run, Time { tick: t })
       }
-
-      prove is_borne_out(formula, trace, run, tick) by { cases operator }
     }
     :infix(operator, p, q) => {
       prove every t: Time {
@@ -124,6 +122,8 @@ proof fn bear_out(formula: Formula, trace: Trace, run: fn(Formula, Int) -> Bool,
         }
       } by {
         bear_out(q, trace, run, t)
+
+        // A right side that fails up to the horizon fails forever.
         recurs(q, trace, tick, t.tick)
       }
 
@@ -137,8 +137,6 @@ proof fn bear_out(formula: Formula, trace: Trace, run: fn(Formula, Int) -> Bool,
         bear_out(p, trace, run, Time { tick: t })
         bear_out(q, trace, run, Time { tick: t })
       }
-
-      prove is_borne_out(formula, trace, run, tick) by { cases operator }
     }
   }
 }

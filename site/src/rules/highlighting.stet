@@ -102,7 +102,6 @@ proof fn marked_verdicts_stay(
         }
       } by {
         spec drawn = tick_of(a.timeline(), at)
-        prove rests_on(parts, row, tick, 0, at)
         prove rests_on_tick(parts, row, tick, 0, drawn)
         if drawn < a.length { marked_verdicts_stay(parts, evidence, a, b, below, drawn) }
         agreement_repeats(p, a, b, at)
@@ -119,9 +118,9 @@ proof fn marked_verdicts_stay(
         }
       } by {
         spec drawn = tick_of(a.timeline(), at)
-        prove rests_on(parts, row, tick, 0, at)
-        prove rests_on_tick(parts, row, tick, 0, drawn)
         if drawn < a.length { marked_verdicts_stay(parts, evidence, a, b, first, drawn) }
+
+        // What's so at the tick is so at each time that falls on it.
         agreement_repeats(p, a, b, at)
       }
 
@@ -132,8 +131,9 @@ proof fn marked_verdicts_stay(
       } by {
         spec drawn = tick_of(a.timeline(), at)
         prove rests_on(parts, row, tick, 1, at)
-        prove rests_on_tick(parts, row, tick, 1, drawn)
         if drawn < a.length { marked_verdicts_stay(parts, evidence, a, b, second, drawn) }
+
+        // Likewise for the right side.
         agreement_repeats(q, a, b, at)
       }
 

@@ -19,10 +19,6 @@ pub fn judge(formula: Formula, trace: Trace) -> List<Verdict> {
     :prefix(operator, operand) => {
       track = judge(operand, trace)
       proof a_track_is_always_exact(track, operand, trace)
-      prove every tick in 0..trace.length {
-        is_exact(judge_prefix(operator, track, timeline, tick), formula, trace, tick)
-      }
-
       List.filled_by(trace.length, tick => judge_prefix(operator, track, timeline, tick))
     }
     :infix(operator, p, q) => {

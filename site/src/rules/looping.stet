@@ -89,8 +89,6 @@ proof fn both_runs_keep_step(trace: Trace, start: Int, longer: Trace, time: Int)
   decreases time
 
   if time >= longer.length and longer.loop_start is some(again) {
-    prove tick_of(trace.timeline(), time)
-      == tick_of(trace.timeline(), time - (trace.length - start))
     both_runs_keep_step(trace, start, longer, time - (longer.length - again))
   }
 }
@@ -116,7 +114,6 @@ proof fn decide(formula: Formula, trace: Trace, time: Int) {
     :signal(name) => prove trace.find(name) is not none
     :prefix(operator, p) => {
       prove every t in time..time + furthest { is_decided(p, trace, t) } by { decide(p, trace, t) }
-      prove is_decided(formula, trace, time) by { cases operator }
     }
     :infix(operator, p, q) => {
       prove every t in time..time + furthest {
@@ -127,7 +124,6 @@ proof fn decide(formula: Formula, trace: Trace, time: Int) {
       }
 
       decide_until(p, q, trace, time, time)
-      prove is_decided(formula, trace, time) by { cases operator }
     }
   }
 }
@@ -183,11 +179,11 @@ proof fn carry_over(formula: Formula, a: Trace, b: Trace, time: Int) {
     :prefix(operator, p) => {
       prove every t in time..time + furthest { is_comparable(p, a, b, time, t) } by {
         carry_over(p, a, b, t)
+
+        // Either trace may have the nearer horizon.
         recurs(p, a, time, t)
         recurs(p, b, time, t)
       }
-
-      prove carries_over(formula, a, b, time) by { cases operator }
     }
     :infix(operator, p, q) => {
       prove every t in time..time + furthest {
@@ -195,6 +191,8 @@ proof fn carry_over(formula: Formula, a: Trace, b: Trace, time: Int) {
       } by {
         carry_over(p, a, b, t)
         carry_over(q, a, b, t)
+
+        // Either trace may have the nearer horizon.
         recurs(q, a, time, t)
         recurs(q, b, time, t)
       }

@@ -72,8 +72,6 @@ proof fn verdicts_repeat(formula: Formula, trace: Trace, round: Int, time: Int, 
       prove every t in later..later + furthest { is_alike_at(p, trace, t - round, t) } by {
         verdicts_repeat(p, trace, round, t - round, t)
       }
-
-      prove is_alike_at(formula, trace, time, later) by { cases operator }
     }
     :infix(operator, p, q) => {
       prove every t in time..later {
@@ -89,8 +87,6 @@ proof fn verdicts_repeat(formula: Formula, trace: Trace, round: Int, time: Int, 
         verdicts_repeat(p, trace, round, t - round, t)
         verdicts_repeat(q, trace, round, t - round, t)
       }
-
-      prove is_alike_at(formula, trace, time, later) by { cases operator }
     }
   }
 }

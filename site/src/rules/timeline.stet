@@ -74,9 +74,6 @@ pub proof fn times_cover_two_runs(timeline: Timeline, first: Int, last: Int, fro
     from <= tick_of(timeline, time) < min(to, length) or start <= tick_of(timeline, time) < again_to
   } by {
     time_goes_on_from_its_tick(timeline, first, time)
-    if timeline.repeats() and from + time - first >= length {
-      rounds_are_a_remainder(timeline, start, from + time - first)
-    }
   }
 
   claim every tick in from..min(to, length) {
