@@ -29,6 +29,22 @@ test "a trace that ends is found if there is one, even if the board's repeats" {
   expect tab.texts(css(".requirement .verdict")) == ["holds at 0", "fails at 0"]
 }
 
+test "the search tells apart requirements that only differ on endless runs" {
+  set_time_limit(3m)
+  tab = open_tab("/")
+  (a, b) = each(
+    ("always eventually grant", "eventually always grant"),
+    ("always (request implies eventually grant)", "always (grant implies eventually request)"),
+    ("request until grant", "(request until grant) or always request"),
+  )
+
+  enter(tab, "Formula A", a)
+  enter(tab, "Formula B", b)
+  tab.click("Find a trace that tells A and B apart")
+  expect loop_start(tab) is not none and tab.count(css(".ruler span")) <= 4
+  expect tab.texts(css(".requirement .verdict")).sorted() == ["fails at 0", "holds at 0"]
+}
+
 test "a search that finds nothing says so, and leaves the trace alone" {
   tab = open_tab("/")
   tab.click("Explain B")
@@ -39,6 +55,14 @@ test "a search that finds nothing says so, and leaves the trace alone" {
   tab.click("Find a trace that tells A and B apart")
   expect tab.has_text(css(".toast"), "not a proof") and tab.is_visible("24 ticks")
   expect tab.has_text(css(".toast"), "400 random traces that end, and on 400 that repeat")
+}
+
+test "no trace of either kind tells apart two ways of saying that grant drops" {
+  tab = open_tab("/")
+  enter(tab, "Formula A", "not always grant")
+  enter(tab, "Formula B", "eventually not grant")
+  tab.click("Find a trace that tells A and B apart")
+  expect tab.has_text(css(".toast"), "A and B agreed") and tab.is_visible("24 ticks")
 }
 
 test "the requirement that's being explained is compared with each of the others" {

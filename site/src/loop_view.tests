@@ -143,6 +143,7 @@ test "the marker is under its tick's number, and the bracket runs to the last" {
   tab = open_tab("/")
   tab.resize(each(390, 1366), 768)
   repeat_from(tab, 16)
+  expect (tab.attribute(css(".board.repeats"), "style") else "").contains("--loop: 16;")
   numbers = tab.bounding_boxes(css(".ruler span"))
   (marker, bracket) = (tab.bounding_box(css(".loop-marker")), tab.bounding_box(css(".loop")))
   expect (marker.x - numbers[16].x).abs() < 1.0 and (bracket.x - numbers[16].x).abs() < 1.0
