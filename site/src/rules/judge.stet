@@ -2,8 +2,8 @@
 import ./formula { Formula, Infix, Prefix }
 import ./meaning { is_exact, is_track_of }
 import ./repeating { a_track_is_always_exact }
-import ./signal { Edge }
-import ./timeline { Timeline, horizon_of, times_cover_two_runs }
+import ./signal { Edge, Span }
+import ./timeline { Timeline, horizon_of, the_horizon_is_far_enough, times_cover_two_runs }
 import ./trace { Trace }
 import ./verdict { Verdict, both, either, opposite, verdict_at, verdict_of, verdict_then }
 
@@ -19,6 +19,12 @@ pub fn judge(formula: Formula, trace: Trace) -> List<Verdict> {
     :prefix(operator, operand) => {
       track = judge(operand, trace)
       proof a_track_is_always_exact(track, operand, trace)
+      prove every tick in 0..trace.length {
+        is_exact(judge_prefix(operator, track, timeline, tick), formula, trace, tick)
+      } by {
+        the_horizon_is_far_enough(timeline, Span { from: tick, to: tick + trace.length + 1 })
+      }
+
       List.filled_by(trace.length, tick => judge_prefix(operator, track, timeline, tick))
     }
     :infix(operator, p, q) => {
@@ -39,11 +45,12 @@ pub fn judge_prefix(operator: Prefix, track: [Verdict], timeline: Timeline, tick
   claim never panics
   claim terminates
 
+  // A trace's length from now, every tick that's to come has come.
   match operator {
     :negation => opposite(track[tick])
     :next => verdict_at(track, timeline, tick + 1)
-    :always => seek(:failed, track, timeline, tick, timeline.horizon(tick) - 1)
-    :eventually => seek(:holds, track, timeline, tick, timeline.horizon(tick) - 1)
+    :always => seek(:failed, track, timeline, tick, tick + track.size)
+    :eventually => seek(:holds, track, timeline, tick, tick + track.size)
     :within(i) => seek(:holds, track, timeline, tick + i.first, tick + i.last)
     :throughout(i) => seek(:failed, track, timeline, tick + i.first, tick + i.last)
   }
