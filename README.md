@@ -56,11 +56,18 @@ the window's height. A track or a field that gets the keyboard's focus is never 
   loop on never overturns a holds or a fails.
 - Highlights fall on drawn ticks, and never on the future. "First" means first in time from the tick in
   question. The side panel names only ticks on the ruler, and says when it goes round the loop.
-- If an `until` fails though its left side never does, only its right side is highlighted.
+- If an `until` fails though its left side never does, only its right side is highlighted. So it is if
+  the left first fails at the very last tick to come round. The right has failed everywhere by then, so
+  the left's tick would be one to spare.
+- A window that goes round the loop is named in the order that its ticks come, each once, as in
+  "ticks 21–23 and 0–2".
 - The loop belongs to its trace, in examples, saved sketches and links. The same drawing with another
   loop, or none, is another trace. A link whose loop starts outside its trace is refused.
 - The search prefers one requirement holding and the other failing on a trace that ends, then that on a
-  trace that repeats, and last a difference with undecided.
+  trace that repeats, and last a difference with undecided. It tries each of your traces without a loop,
+  and repeating from its first tick, its last tick and its own start.
+- A browser that has saved sketches keeps just those. "Again and again" is in the New menu.
+- A tab that's still running the page from before loops drops them when it saves.
 
 ### Unfinished formulas
 
@@ -101,16 +108,19 @@ the window's height. A track or a field that gets the keyboard's focus is never 
 
 ## The rules, and what's proved
 
-These are proved for every formula and trace. The files are in site/src/rules.
+These are proved for every formula and trace, whether it ends or repeats. The files are in site/src/rules.
 
 | Rule | What's proved | Where |
 |-|-|-|
 | Verdicts are exact at every whole tick. | A track has one verdict for each tick. It's "holds" exactly where the three-valued definition confirms the formula, and "fails" exactly where that refutes it. The definition reads the drawn signals itself, so this covers looking one up. | judge.stet, against meaning.stet |
-| What depends on time past the end is undecided. | A verdict of "holds" or "fails" is right, by the ordinary two-valued meaning, on every run that begins with the trace. So if two futures disagree, the verdict is undecided. A run's ticks go as far as a 64-bit number does. | future.stet |
+| What depends on time past the end is undecided. | A verdict of "holds" or "fails" is right, by the ordinary two-valued meaning, on every run that begins with the trace. So if two futures disagree, the verdict is undecided. | future.stet |
+| On a repeating trace, every verdict is right for the endless run. | The same holds on the run that goes round the loop forever, whose time has no limit. No verdict is undecided, if the trace has the signals that the formula reads. | future.stet, looping.stet |
+| Switching the loop on overturns nothing. | Wherever the loop starts, each "holds" and "fails" of the trace that ends stays as it was. | looping.stet |
+| Appending a copy of the loop changes no verdict. | Each old tick keeps its verdict, and each copied tick has that of its original. The loop may stay where it started, or move on to the copy. | looping.stet |
 | Splitting a stretch never changes a verdict. | Every track is the same after a split or a join, at any edge of any signal. Inside a stretch, the split or join does happen, at just that edge of that signal, and never at or past the trace's end. | splitting.stet, trace.stet |
 | Each part has its own track. | The first row is the whole formula, each operand has a row below its operator's, and each row's track is exact. A track or a signal is cut into bars with no gap or overlap, and all of a bar's ticks have the same value. | parts.stet, signal.stet |
-| The highlights are enough. | However the signals are redrawn outside their highlights, with the trace's end left where it is, the verdict stays the same. | highlighting.stet |
-| Nothing else is highlighted. | A tick is highlighted exactly if it's the one that was asked about, or a highlighted verdict rests on it. | evidence.stet, against relevance.stet |
+| The highlights are enough. | However the signals are redrawn outside their highlights, with the length and the loop left alone, the verdict stays the same. | highlighting.stet |
+| Nothing else is highlighted. | A tick is highlighted exactly if it's the one that was asked about, or a highlighted verdict rests on it. On a repeating trace, the future never is. | evidence.stet, against relevance.stet, and highlighting.stet |
 | A decided verdict rests on no tick to spare. | If just the operands' ticks that it rests on were known, less any one, it would be undecided. | sparing.stet |
 
 It's also proved that:
@@ -119,7 +129,10 @@ It's also proved that:
 - Each step of an explanation has the verdict that its part has at all the ticks that it names.
 - Painting a span sets just those ticks, and a flip changes just its own. A drag never changes a
   value that's hidden past the trace's end.
-- Two tracks are said to disagree at just the ticks where they do.
+- Two tracks are said to disagree at just the ticks where they do, and a track is said to be undecided
+  at just the ticks where it is.
+- Changing a trace's length keeps its signals, and moves its loop's start only if that's cut off, to the
+  new last tick.
 - Adding a sketch, or deleting the open one, keeps all the others, in order.
 - When another tab's sketches are taken in, the open one stays open if it's still there unchanged, or
   if it's the only one that changed.
@@ -130,6 +143,8 @@ It's also proved that:
 
 - They begin at a formula and a trace, and end at verdicts and spans. Reading the typed text, wording
   an explanation, and all that the views pass in or draw are only tested.
+- That a sketch's traces have every signal that its requirements read is checked on reading, and only
+  tested of edits.
 - "No tick to spare" is about one operator at a time. Over a whole formula, the highlights aren't
   always the fewest that would do. An undecided verdict highlights all that it has looked at, and no
   proof says that each of those ticks matters.
@@ -153,7 +168,9 @@ It's also proved that:
   seen, apart from the two ways above.
 - That unfinished text, folds and the explanation follow their requirements' ids, and that the ids are
   right after Undo, Redo and another tab's edits. Random steps in two tabs are compared with a plain model.
-- The examples, Undo, links and the keys.
+- The examples, Undo, links and the keys, with and without loops, and dragging the loop's marker.
+- That the side panel's words name only ticks on the ruler, which is tried on random repeating traces.
+- That the ruler and the signals stay in sight and in line, and never hide the focus.
 - The search for a trace that tells two requirements apart. It's random, and stops at 64 ticks, so
   finding none proves nothing.
 - What the page draws. Page tests read back its tracks, highlights, reasons and scores, and some bars'
@@ -169,8 +186,10 @@ Saved text that's refused is left in the browser's storage, and the page says so
 
 site/src/rules has the rules, with no vars or views. In site/src, pad.stet has the sketches, their
 history and the unfinished text, drawing.stet the drag that's under way, and playhead.stet the verdict
-that's being explained. What belongs to a requirement is kept by its id, from rules/notebook.stet.
-The rest is views and keys, starting from app.stet. The styles are in site/style.css and site/styles.
+that's being explained. rules/timeline.stet says which drawn tick each time falls on, and strips.stet
+lets the ruler stay in sight on a board that scrolls sideways. What belongs to a requirement is kept by
+its id, from rules/notebook.stet. The rest is views and keys, starting from app.stet. The styles are in
+site/style.css and site/styles.
 
 The page uses Stet's look, icons, data_table, undo, tabs, menus, dialog, toasts, tooltips and
 shortcuts. It leaves out these parts:
