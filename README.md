@@ -47,6 +47,8 @@ and tick 0, with nothing folded.
 The ruler stays in sight while any track is. So do the signals, if they and the ruler fit in a third of
 the window's height. A track or a field that gets the keyboard's focus is never hidden under them.
 
+In a window of 1366 by 768, the Examples table shows every column whole, even with four requirements.
+
 ### Traces that repeat
 
 - The loop starts at the last tick when it's switched on. Lengthening the trace leaves the start alone,
@@ -68,6 +70,19 @@ the window's height. A track or a field that gets the keyboard's focus is never 
   and repeating from its first tick, its last tick and its own start.
 - A browser that has saved sketches keeps just those. "Again and again" is in the New menu.
 - A tab that's still running the page from before loops drops them when it saves.
+
+### Where a stretch ends
+
+- `ends p` holds where `p` holds and then fails one tick later, as in
+  `always (ends request implies within 3 grant)`. It fails where `p` fails, and where `p` holds one tick
+  later. Otherwise it's undecided. It binds as tightly as `next`, and has no symbol.
+- The trace's end doesn't end a stretch, so `ends request` is undecided at the last tick if request is
+  true there. On a trace that repeats, the loop's start decides it. A split doesn't end a stretch either.
+- Where it fails, one tick of `p` is highlighted: this one if `p` fails here, or else the next. Where it
+  holds or is undecided, both are.
+- No signal can be given the name `ends` now. A saved sketch or a link that already has such a signal
+  keeps it. In that sketch, the word is the condition if a signal or a condition follows it, and otherwise
+  the signal, so `ends ends` is where that signal's stretches end.
 
 ### Unfinished formulas
 
@@ -102,9 +117,9 @@ the window's height. A track or a field that gets the keyboard's focus is never 
   example or a search replaces the board's trace, or before a signal is removed from every example.
 - A tab can still save over another's edit in two ways: if both save at the same instant, or once full
   storage has room again.
-- A paraphrase puts brackets round what `not` covers, unless that's a bare signal. It also puts them
-  round an `and`, `or`, `iff` or `until` that's directly under `next`, `always`, `eventually`, `within`
-  or `throughout`.
+- A paraphrase puts brackets round what `not` or `ends` covers, unless that's a bare signal. It also puts
+  them round an `and`, `or`, `iff` or `until` that's directly under `next`, `always`, `eventually`,
+  `within` or `throughout`.
 
 ## The rules, and what's proved
 
