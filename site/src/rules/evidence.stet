@@ -214,6 +214,9 @@ fn prefix_grounds(operator: Prefix, track: [Verdict], timeline: Timeline, tick: 
   match operator {
     :negation => Span.at(tick)
     :next => Span.at(tick + 1)
+    :ends if track[tick] == :failed => Span.at(tick)
+    :ends if verdict_at(track, timeline, tick + 1) == :holds => Span.at(tick + 1)
+    :ends => Span { from: tick, to: tick + 2 }
     :always => witness_or_all(:failed, track, timeline, onward)
     :eventually => witness_or_all(:holds, track, timeline, onward)
     :within(interval) => witness_or_all(:holds, track, timeline, window(interval, tick))

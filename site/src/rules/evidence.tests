@@ -44,6 +44,15 @@ test "nothing outside a window is highlighted" {
   expect shown("throughout 2..4 a", "..#...") == ["tick 3", ""]
 }
 
+test "ends is explained by both its ticks, unless one rules it out" {
+  expect shown("ends a", "#.#") == ["ticks 0–1", ""]
+  expect shown("ends a", "###") == ["tick 1", ""]
+  expect shown("ends a", each("...", ".##", ".")) == ["tick 0", ""]
+
+  // Tick 1 stands for the time past the end.
+  expect shown("ends a", "#") == ["ticks 0–1", ""]
+}
+
 test "until is explained up to its goal, or up to where it broke" {
   expect shown("a until b", "####", "..##") == ["ticks 0–1", "tick 2"]
   expect shown("a until b", "##..", "...#") == ["tick 2", "ticks 0–2"]
@@ -69,6 +78,12 @@ test "on a loop, the witness is the first in time, and a window falls on drawn t
   expect shown_on_loop("within 2 a", 1, ".....", "", 3) == ["tick 1, ticks 3–4", ""]
   expect shown_on_loop("within 998..999 a", 1, ".....", "", 0) == ["ticks 2–3", ""]
   expect shown_on_loop("within 997..999 a", 0, "##..", "", 2) == ["tick 0", ""]
+}
+
+test "ends is explained round the loop" {
+  expect shown_on_loop("ends a", 1, "#.##", "", 3) == ["tick 1, tick 3", ""]
+  expect shown_on_loop("ends a", 0, "#.##", "", 3) == ["tick 0", ""]
+  expect shown_on_loop("ends a", 3, "#.##", "", 3) == ["tick 3", ""]
 }
 
 test "until is explained round the loop" {

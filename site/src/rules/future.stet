@@ -26,6 +26,7 @@ spec fn is_true(formula: Formula, run: fn(Formula, Int) -> Bool, tick: Int) -> B
     :signal(_) => run(formula, tick)
     :prefix(:negation, p) => not run(p, tick)
     :prefix(:next, p) => run(p, tick + 1)
+    :prefix(:ends, p) => run(p, tick) and not run(p, tick + 1)
     :prefix(:always, p) => every t: Time { t.tick < tick or run(p, t.tick) }
     :prefix(:eventually, p) => any t: Time { t.tick >= tick and run(p, t.tick) }
     :prefix(:within(i), p) => any t in tick + i.first..=tick + i.last { run(p, t) }

@@ -12,6 +12,7 @@ fn SteadyRun.satisfies(self, formula: Formula, at: Int) -> Bool {
     :signal(name) => @trace.value(name, tick) else (if name == "a" { @a } else { @b })
     :prefix(:negation, p) => not @satisfies(p, tick)
     :prefix(:next, p) => @satisfies(p, tick + 1)
+    :prefix(:ends, p) => @satisfies(p, tick) and not @satisfies(p, tick + 1)
     :prefix(:always, p) => later.all(t => @satisfies(p, t))
     :prefix(:eventually, p) => later.any(t => @satisfies(p, t))
     :prefix(:within(i), p) => ticks(i.first, i.last).any(delay => @satisfies(p, tick + delay))
@@ -33,6 +34,7 @@ fn ticks(first: Int, last: Int) -> List<Int> { List.filled_by(last - first + 1, 
 fn is_helped_by(formula: Formula, name: Str, value: Bool) -> Bool {
   match formula {
     :signal(other) => other == name and value
+    :prefix(:ends, p) => [true, false].any(it => is_helped_by(p, name, it))
     :prefix(operator, p) => is_helped_by(p, name, value != (operator == :negation))
     :infix(:iff, p, q) =>
       [true, false].any(it => is_helped_by(p, name, it) or is_helped_by(q, name, it))
@@ -81,6 +83,7 @@ fn truths(formula: Formula, trace: Trace) -> List<Bool> {
       :signal(name) => trace.value(name, tick) == some(true)
       :prefix(:negation, _) => not sides[0][tick]
       :prefix(:next, _) => sides[0][later[1]]
+      :prefix(:ends, _) => later.find_where(t => not sides[0][t]) == some(1)
       :prefix(:always, _) => later.all(t => sides[0][t])
       :prefix(:eventually, _) => later.any(t => sides[0][t])
       :prefix(:within(i), _) => walk(trace, tick, i.last)[i.first..].any(t => sides[0][t])

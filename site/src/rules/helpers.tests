@@ -34,7 +34,7 @@ pub fn random_formula(edit rng: random.Rng, depth: Int) -> Formula {
 }
 
 pub fn prefixes(interval: Interval) -> List<Prefix> {
-  [:negation, :next, :always, :eventually, :within(interval), :throughout(interval)]
+  [:negation, :next, :ends, :always, :eventually, :within(interval), :throughout(interval)]
 }
 
 pub fn random_trace(edit rng: random.Rng) -> Trace {

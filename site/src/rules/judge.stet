@@ -49,6 +49,7 @@ pub fn judge_prefix(operator: Prefix, track: [Verdict], timeline: Timeline, tick
   match operator {
     :negation => opposite(track[tick])
     :next => verdict_at(track, timeline, tick + 1)
+    :ends => both(track[tick], opposite(verdict_at(track, timeline, tick + 1)))
     :always => seek(:failed, track, timeline, tick, tick + track.size)
     :eventually => seek(:holds, track, timeline, tick, tick + track.size)
     :within(i) => seek(:holds, track, timeline, tick + i.first, tick + i.last)

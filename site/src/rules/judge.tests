@@ -30,6 +30,21 @@ test "what needs ticks past the end is undecided" {
   expect joined(:until, "##.#.##", "..#....") == "✓✓✓✕✕??"
 }
 
+test "a stretch ends at its last tick, and not at a split or at the trace's end" {
+  expect prefixed(:ends, "###..#.") == "✕✕✓✕✕✓✕"
+  expect prefixed(:ends, "##|##.") == "✕✕✕✓✕"
+  expect prefixed(:ends, "#.##") == "✓✕✕?"
+  expect prefixed(:ends, "#") == "?" and prefixed(:ends, ".") == "✕"
+}
+
+test "over an undecided part, ends still fails if one of its two ticks rules it out" {
+  trace = trace_of("...#", "##..")
+  expect marks(judge(parse("a or (b and always (a or not a))"), trace)) == "??✕✓"
+  expect marks(judge(parse("ends (a or (b and always (a or not a)))"), trace)) == "??✕?"
+  expect marks(judge(parse("a or always (a or not a)"), trace)) == "???✓"
+  expect marks(judge(parse("ends (a or always (a or not a))"), trace)) == "??✕?"
+}
+
 test "both ends of an interval count" {
   expect prefixed(:within(Interval { first: 0, last: 2 }), "...#....") == "✕✓✓✓✕✕??"
   expect prefixed(:within(Interval { first: 1, last: 2 }), "...#....") == "✕✓✓✕✕✕??"
@@ -65,6 +80,9 @@ fn on_loop(text: Str, start: Int, left: Str, right: Str) -> Text {
 test on_loop {
   "next a", 1, ".#.", ""               => "✓✕✓"
   "next a", 2, ".#.", ""               => "✓✕✕"
+  "ends a", 0, "#.##", ""              => "✓✕✕✕"
+  "ends a", 1, "#.##", ""              => "✓✕✕✓"
+  "ends a", 3, "#.##", ""              => "✓✕✕✕"
   "always a", 2, "#.##", ""            => "✕✕✓✓"
   "always a", 1, "#.##", ""            => "✕✕✕✕"
   "eventually a", 2, ".#..", ""        => "✓✓✕✕"

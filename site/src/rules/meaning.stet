@@ -34,6 +34,7 @@ pub spec fn is_confirmed(formula: Formula, trace: Trace, time: Int) -> Bool {
     :signal(name) => is_drawn(trace, name, tick_of(trace.timeline(), time), true)
     :prefix(:negation, p) => is_refuted(p, trace, time)
     :prefix(:next, p) => is_confirmed(p, trace, time + 1)
+    :prefix(:ends, p) => is_confirmed(p, trace, time) and is_refuted(p, trace, time + 1)
     :prefix(:always, p) => every t in time..horizon { is_confirmed(p, trace, t) }
     :prefix(:eventually, p) => any t in time..horizon { is_confirmed(p, trace, t) }
     :prefix(:within(i), p) => any t in time + i.first..=time + i.last { is_confirmed(p, trace, t) }
@@ -60,6 +61,7 @@ pub spec fn is_refuted(formula: Formula, trace: Trace, time: Int) -> Bool {
     :signal(name) => is_drawn(trace, name, tick_of(trace.timeline(), time), false)
     :prefix(:negation, p) => is_confirmed(p, trace, time)
     :prefix(:next, p) => is_refuted(p, trace, time + 1)
+    :prefix(:ends, p) => is_refuted(p, trace, time) or is_confirmed(p, trace, time + 1)
     :prefix(:always, p) => any t in time..horizon { is_refuted(p, trace, t) }
     :prefix(:eventually, p) => every t in time..horizon { is_refuted(p, trace, t) }
     :prefix(:within(i), p) => every t in time + i.first..=time + i.last { is_refuted(p, trace, t) }

@@ -4,6 +4,7 @@ import ./formula { Formula, Infix, Interval, Prefix }
 pub table prefix_word(operator: Prefix) -> Str {
   :negation      => "not"
   :next          => "next"
+  :ends          => "ends"
   :always        => "always"
   :eventually    => "eventually"
   :within(_)     => "within"

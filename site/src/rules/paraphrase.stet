@@ -13,8 +13,12 @@ fn clause(formula: Formula) -> Text {
     :prefix(:negation, :signal(name)) => "{name} is false"
     :prefix(operator, operand) => {
       // An implication begins with "if", so its left side can't be taken for the whole operand.
-      needs_brackets =
-        operator == :negation or operand is :infix(:both | :either | :iff | :until, _, _)
+      needs_brackets = if operator is (:negation | :ends) {
+        operand is not :signal(_)
+      } else {
+        operand is :infix(:both | :either | :iff | :until, _, _)
+      }
+
       "{opening(operator)} {if needs_brackets { "({clause(operand)})" } else { clause(operand) }}"
     }
     :infix(operator, left, right) => {
@@ -34,6 +38,7 @@ fn opening(operator: Prefix) -> Text {
   match operator {
     :negation => "it’s not so that"
     :next => "one tick later,"
+    :ends => "it’s the last tick of a stretch where"
     :always => "at this tick and every later one,"
     :eventually => "at this tick or some later one,"
     :within(interval) => "{timing("at some point", interval)},"

@@ -33,10 +33,18 @@ expect said("not eventually grant")
 expect said("request and next (grant or request)")
   == "request is true and one tick later, (grant is true or request is true)."
 
+test "a paraphrase shows just what it is whose stretch ends" {
+  expect said("ends a") == "It’s the last tick of a stretch where a is true."
+  expect said("ends a or b") == "(it’s the last tick of a stretch where a is true) or b is true."
+  expect said("ends (a or b)") == "It’s the last tick of a stretch where (a is true or b is true)."
+  expect said("ends next a") == "It’s the last tick of a stretch where (one tick later, a is true)."
+}
+
 // Each phrase, and the notation that it stands for.
 const glossary = [
   ("it’s not so that", "not"),
   ("one tick later,", "next"),
+  ("it’s the last tick of a stretch where", "ends"),
   ("at this tick and every later one,", "always"),
   ("at this tick or some later one,", "eventually"),
   ("at some point", "within"),

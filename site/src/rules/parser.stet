@@ -9,7 +9,7 @@ pub const max_name_size = 16
 
 const digits = ascii_set_where(c => c is '0'..='9')
 const word_bytes = ascii_set_where(c => c is 'a'..='z' | 'A'..='Z' | '0'..='9' | '_')
-const reserved_words = "not next always eventually within throughout and or implies iff until tick ticks G F X U true false"
+const reserved_words = "not next ends always eventually within throughout and or implies iff until tick ticks G F X U true false"
 
 // From the loosest to the tightest. A prefix is tighter than any of them.
 const precedence: List<Infix> = [:iff, :implies, :either, :both, :until]
@@ -78,6 +78,7 @@ fn eat_infix(edit input: Scanner, operator: Infix) -> Bool {
 fn eat_prefix(edit input: Scanner) -> Prefix? {
   if eat_any(edit input, ["not", "!", "¬"]) { return :negation }
   if eat_any(edit input, ["next", "X"]) { return :next }
+  if eat_any(edit input, ["ends"]) { return :ends }
   if eat_any(edit input, ["within"]) { return :within(parse_interval(edit input)) }
   if eat_any(edit input, ["throughout"]) { return :throughout(parse_interval(edit input)) }
   if eat_any(edit input, ["always", "G", "□"]) {

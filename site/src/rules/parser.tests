@@ -10,6 +10,7 @@ test "prefixes bind tightest, and the reading is shown with brackets" {
   expect reread("a or b and c until d") == "a or (b and (c until d))"
   expect reread("a implies b implies c iff d") == "(a implies (b implies c)) iff d"
   expect reread("a and b and not notify") == "a and b and not notify"
+  expect reread("ends a or ends b until c") == "(ends a) or ((ends b) until c)"
 }
 
 test "the usual symbols are read too" {
@@ -31,6 +32,7 @@ fn prefix_spellings(operator: Prefix) -> Text {
   match operator {
     :negation => "not;!;¬"
     :next => "next;X"
+    :ends => "ends"
     :always => "always;G;□"
     :eventually => "eventually;F;◇"
     :within(interval) => timed_spellings("within", ["eventually", "F", "◇"], interval)
@@ -130,7 +132,7 @@ test is_signal_name {
 }
 
 test "a mistake is explained" {
-  expect reread(each("", "a and")) == "Expected a signal or a condition at the end."
+  expect reread(each("", "a and", "ends")) == "Expected a signal or a condition at the end."
   expect reread("always (a") == "Expected a closing bracket at the end."
   expect reread("a b") == "Expected and, or, implies, iff or until, but found “b”."
   expect reread("a or or") == "Expected a signal or a condition, but found “or”."

@@ -65,6 +65,7 @@ fn reason(parts: [Part], row: Int, tick: Int) -> Text {
   (verdict, timeline, spans) = (part.track[tick], part.timeline, grounds(parts, row, tick))
   words = match part.formula {
     :signal(_) => ""
+    :prefix(:ends, _) => ends_reason(verdict, timeline, tick, spans[0].from)
     :prefix(operator, _) => prefix_reason(operator, verdict, timeline, tick, spans[0].from)
     :infix(:until, _, _) => until_reason(verdict, timeline, spans[0], spans[1])
     :infix(operator, _, _) => {
@@ -120,6 +121,17 @@ fn prefix_reason(
 
 fn looks_at(timeline: Timeline, times: Span) -> Text {
   "It looks at {if timeline.repeats() { named(timeline.ticks_in(times)) } else { times.text() }}"
+}
+
+fn ends_reason(verdict: Verdict, timeline: Timeline, tick: Int, witness: Int) -> Text {
+  next = timeline.tick_at(tick + 1)
+  match verdict {
+    :holds => "Its condition holds at tick {tick} and fails at tick {next}, so a stretch ends here."
+    :failed if witness == tick =>
+      "Its condition fails at tick {tick}, so there’s no stretch to end."
+    :failed => "Its condition holds one tick later, at tick {next}, so no stretch ends here."
+    :undecided => "It needs its condition to hold at tick {tick} and fail at tick {next}. {waits}"
+  }
 }
 
 fn until_reason(verdict: Verdict, timeline: Timeline, left: Span, right: Span) -> Text {

@@ -76,6 +76,10 @@ test why {
   "next a", ".#", ""           => "It looks at tick 1."
   "next a", "#.", ""           => "It looks at tick 1."
   "next a", "#", ""            => "It looks at tick 1. The answer waits on ticks past the end."
+  "ends a", "#.", ""           => "Its condition holds at tick 0 and fails at tick 1, so a stretch ends here."
+  "ends a", "##", ""           => "Its condition holds one tick later, at tick 1, so no stretch ends here."
+  "ends a", ".#", ""           => "Its condition fails at tick 0, so there’s no stretch to end."
+  "ends a", "#", ""            => "It needs its condition to hold at tick 0 and fail at tick 1. The answer waits on ticks past the end."
   "always a", "#..", ""        => "It looks from tick 0 on, and its condition fails at tick 1."
   "always a", "##", ""         => "Nothing has broken it so far, but no finite trace can confirm “always”."
   "eventually a", ".##", ""    => "It looks from tick 0 on, and its condition holds at tick 1."
@@ -118,6 +122,9 @@ fn told_on_loop(text: Str, a: Str, b: Str, tick: Int) -> Text {
 test told_on_loop {
   "next a", "...#", "", 2     => "It looks at tick 3. is true at tick 3"
   "next a", "...#", "", 3     => "It looks at tick 1. ↻ is false at tick 1"
+  "ends a", "...#", "", 3     => "Its condition holds at tick 3 and fails at tick 1, so a stretch ends here. ↻ is true at tick 3"
+  "ends a", ".#.#", "", 3     => "Its condition holds one tick later, at tick 1, so no stretch ends here. ↻ is true at tick 1"
+  "ends a", ".#..", "", 3     => "Its condition fails at tick 3, so there’s no stretch to end. is false at tick 3"
   "G a", "###.", "", 2        => "It looks from tick 2 on, and its condition fails at tick 3. is false at tick 3"
   "G a", "#.##", "", 2        => "It looks from tick 2 on, and its condition fails at tick 1. ↻ is false at tick 1"
   "G a", "####", "", 0        => "It looks from tick 0 on, and its condition holds all that time. ↻ is true at ticks 0–3"

@@ -73,12 +73,21 @@ pub spec fn prefix_rests_on(
   match operator {
     :negation => time == tick
     :next => time == tick + 1
+    :ends => ending_rests_on(track, timeline, tick, time)
     :always => search_rests_on(:failed, track, timeline, tick, horizon, time)
     :eventually => search_rests_on(:holds, track, timeline, tick, horizon, time)
     :within(i) => search_rests_on(:holds, track, timeline, tick + i.first, tick + i.last + 1, time)
     :throughout(i) =>
       search_rests_on(:failed, track, timeline, tick + i.first, tick + i.last + 1, time)
   }
+}
+
+// It takes two ticks to show that a stretch ends, and either may show alone that none does. If both
+// would, it's the first that counts.
+spec fn ending_rests_on(track: [Verdict], timeline: Timeline, tick: Int, time: Int) -> Bool {
+  is_outside = verdict_then(track, timeline, tick) == :failed
+  goes_on = verdict_then(track, timeline, tick + 1) == :holds
+  (time == tick and (is_outside or not goes_on)) or (time == tick + 1 and not is_outside)
 }
 
 // A search rests on the first time that settles it, or if none does, on all that it looked at.
