@@ -12,7 +12,7 @@ test "a renamed signal is renamed in the requirements" {
 
 test "a name that's taken or unreadable is refused, and the old one comes back" {
   tab = open_tab("/")
-  enter(tab, "Name of grant", each("request", "", "until", "two words", "9lives"))
+  enter(tab, "Name of grant", each("request", "", "until", "ends", "two words", "9lives"))
   expect tab.value("Name of grant") == "grant" and tab.count(css(".toast")) == 1
   expect tab.is_disabled("Undo")
 }

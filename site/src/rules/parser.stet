@@ -21,9 +21,10 @@ pub fn is_signal_name(name: Str) -> Bool {
     and not reserved_words.words().list().has(name)
 }
 
-pub fn parse(text: Str) -> Formula fails Problem {
+// `names` are the sketch's signals, which only matter if one of them is called "ends".
+pub fn parse(text: Str, names: [Text] = []) -> Formula fails Problem {
   var input = scan.new(text)
-  formula = parse_infix(edit input, 0) catch TooDeep(_) { fail too_large() }
+  formula = parse_infix(edit input, names, 0) catch TooDeep(_) { fail too_large() }
   if input.skip_to_token() is not none {
     fail expected(edit input, "and, or, implies, iff or until")
   }
@@ -33,35 +34,46 @@ pub fn parse(text: Str) -> Formula fails Problem {
 }
 
 // `and` and `or` group to the left, and the others to the right.
-fn parse_infix(edit input: Scanner, level: Int) -> Formula {
+fn parse_infix(edit input: Scanner, names: [Text], level: Int) -> Formula {
   max_depth 500
 
-  operator = precedence.get(level) else return parse_operand(edit input)
+  operator = precedence.get(level) else return parse_operand(edit input, names)
   right_level = if operator is (:both | :either) { level + 1 } else { level }
-  var formula = parse_infix(edit input, level + 1)
+  var formula = parse_infix(edit input, names, level + 1)
   while eat_infix(edit input, operator) {
-    formula = :infix(operator, formula, parse_infix(edit input, right_level))
+    formula = :infix(operator, formula, parse_infix(edit input, names, right_level))
     if formula.part_count() > max_parts { fail too_large() }
   }
 
   formula
 }
 
-fn parse_operand(edit input: Scanner) -> Formula {
+fn parse_operand(edit input: Scanner, names: [Text]) -> Formula {
   if input.eat_token("(") {
-    inner = parse_infix(edit input, 0)
+    inner = parse_infix(edit input, names, 0)
     if not input.eat_token(")") { fail expected(edit input, "a closing bracket") }
     return inner
   }
 
+  if names.has("ends") and eat_lone_ends(edit input) { return :signal("ends") }
   if eat_prefix(edit input) is some(operator) {
-    return :prefix(operator, parse_infix(edit input, precedence.size))
+    return :prefix(operator, parse_infix(edit input, names, precedence.size))
   }
 
   problem = expected(edit input, "a signal or a condition")
   name = input.eat_word(word_bytes)
   if not is_signal_name(name) { fail problem }
   :signal(name)
+}
+
+// A signal could be called "ends" before that was a condition, and saved sketches may still have
+// one. Unlike the condition, it's followed by a connective, a closing bracket or nothing.
+fn eat_lone_ends(edit input: Scanner) -> Bool {
+  var ahead = copy input
+  if not eat_any(edit ahead, ["ends"]) { return false }
+  is_lone = ahead.skip_to_token() is (none | some(')'))
+    or Infix.all.any(operator => eat_infix(edit ahead, operator))
+  is_lone and eat_any(edit input, ["ends"])
 }
 
 fn eat_infix(edit input: Scanner, operator: Infix) -> Bool {

@@ -120,6 +120,30 @@ test "no operator's spelling can be a signal's name, though a name may begin wit
   }
 }
 
+test "beside a signal that's called ends, the word is the condition only before an operand" {
+  (signal, a) = (Formula.signal("ends"), Formula.signal("a"))
+  cases: List<(Text, Formula)> = [
+    ("ends", signal),
+    ("( ends )", signal),
+    ("ends ends", :prefix(:ends, signal)),
+    ("ends(a)", :prefix(:ends, a)),
+    ("ends!a", :prefix(:ends, :prefix(:negation, a))),
+    ("ends order", :prefix(:ends, :signal("order"))),
+    ("ends U ends a", :infix(:until, signal, :prefix(:ends, a))),
+  ]
+  for (text, meant) in cases { expect parse(text, names: ["ends"]) == meant }
+}
+
+test "any formula over a signal that's called ends is read as it was meant" (seed: u64) {
+  var rng = random.new(seed)
+  for _ in 0..10 {
+    formula = random_formula(edit rng, 4).renamed("a", "ends")
+    for text in [typed(edit rng, formula), notation.write(formula)] {
+      expect parse(text, names: ["ends", "b"]) == formula
+    }
+  }
+}
+
 test is_signal_name {
   "_Req_2"            => true
   "sixteen_letters_"  => true

@@ -37,7 +37,7 @@ pub fn SavedNotebook.read(self) -> Notebook? {
 
 pub fn SavedSketch.read(self) -> Sketch? {
   trace = try @trace.read()
-  formulas = @requirements.map(text => parse(text)) catch _ { return none }
+  formulas = @requirements.map(text => parse(text, names: trace.names())) catch _ { return none }
   if formulas.any(formula => formula.signals().any(name => trace.find(name) is none)) {
     return none
   }
@@ -64,7 +64,8 @@ fn SavedTrace.read(self) -> Trace? {
   if @loop_start is some(start) and not (0 <= start < @length) { return none }
   var trace = Trace { length: @length, signals: [], loop_start: @loop_start }
   for (name, picture) in @signals {
-    if not is_signal_name(name) or trace.find(name) is not none { return none }
+    // A sketch from before the condition `ends` may have a signal of that name.
+    if not (is_signal_name(name) or name == "ends") or trace.find(name) is not none { return none }
     trace.signals.push(try Signal.from_picture(name, picture))
   }
 

@@ -71,6 +71,8 @@ test is_read {
   "b", 31              => false
   "b b", 0             => false
   "until", 0           => false
+  "ends", 1            => true
+  "ends ends", 0       => false
 }
 
 test "a notebook is read whole or not at all, so that the next save can't drop a sketch" {
