@@ -12,7 +12,8 @@ pub view Why() {
   <section class="panel why" tabindex="-1">
     <h2>"Why {@subject} {@steps[0].finding}"</h2>
     <ol>
-      for step in @steps {
+      // A part under `ends` may have several steps.
+      for i, step in @steps key (step.row, @steps[..i].count(it => it.row == step.row)) {
         part = playhead.parts[step.row]
         <li class={step.verdict.name} data-mark={step.verdict.mark}>
           <button

@@ -60,3 +60,21 @@ test "if the explained requirement goes, the one that takes its letter is explai
   tab.click("Redo")
   expect tab.texts(css(".why h2")) == ["Why {after} is undecided at tick 23"]
 }
+
+test "both ticks that end a stretch have a step, and either can be followed" with test_tabs {
+  tab = open_tab("/")
+  enter(tab, "Formula A", "ends grant")
+  click_at(tab, "A: ends grant", 6.5)
+  expect tab.texts(css(".why button"))
+    == ["ends grant holds at tick 6", "grant is true at tick 6", "grant is false at tick 7"]
+  expect tab.texts(css(".why li p"))
+    == ["Its condition holds at tick 6 and fails at tick 7, so a stretch ends here."]
+
+  (step, tick) = each(("is true", 6), ("is false", 7))
+  tab.click("grant {step} at tick {tick}")
+  expect tab.texts(css(".why h2")) == ["Why this part of A {step} at tick {tick}"]
+
+  // The keyboard still works from there.
+  tab.press("right")
+  expect tab.texts(css(".why h2")) == ["Why this part of A is false at tick {tick + 1}"]
+}

@@ -7,7 +7,7 @@ import ./timeline { Timeline }
 import ./verdict { Verdict }
 
 // The part in `row` has this verdict at all of `ticks`, which are in the order that they come.
-pub data Step { key row: Int, ticks: List<Int>, verdict: Verdict, finding: Text, reason: Text }
+pub data Step { row: Int, ticks: List<Int>, verdict: Verdict, finding: Text, reason: Text }
 
 spec fn is_true_of(step: Step, parts: [Part]) -> Bool {
   part = parts.get(step.row) else return false
@@ -17,26 +17,39 @@ spec fn is_true_of(step: Step, parts: [Part]) -> Bool {
 pub fn explain(parts: [Part], row: Int, tick: Int) -> List<Step> {
   claim every step in result { is_true_of(step, parts) }
 
-  steps_from(parts, row, Span.at(tick))
+  var steps = List<Step>()
+  add_steps(edit steps, parts, row, Span.at(tick))
+  steps
 }
 
 // A step about several ticks ends its branch, since each of them may have its own reason.
-fn steps_from(parts: [Part], row: Int, times: Span) -> List<Step> {
-  claim every step in result { is_true_of(step, parts) }
+fn add_steps(edit steps: List<Step>, parts: [Part], row: Int, times: Span) {
+  proved require every step in steps { is_true_of(step, parts) }
+  claim every step in steps { is_true_of(step, parts) }
 
   part = parts[row]
   ticks = telling_ticks(part.track, part.timeline.ticks_in(times))
-  tick = ticks.first() else return []
+  tick = ticks.first() else return
+
+  // Two branches can meet under an `ends` that's inside another.
+  if steps.any(step => step.row == row and step.ticks == ticks) { return }
   verdict = part.track[tick]
   finding = "{verb(part, verdict)} at {named(ticks)}"
-  if ticks.size > 1 { return [Step { row, ticks, verdict, finding, reason: "" }] }
-
-  var steps: List<Step> = [Step { row, ticks, verdict, finding, reason: reason(parts, row, tick) }]
-  for side, ground in grounds(parts, row, tick) {
-    steps.append(steps_from(parts, part.operand_rows[side], ground))
+  if ticks.size > 1 {
+    return steps.push(Step { row, ticks, verdict, finding, reason: "" })
   }
 
-  steps
+  steps.push(Step { row, ticks, verdict, finding, reason: reason(parts, row, tick) })
+  for side, ground in grounds(parts, row, tick) {
+    below = part.operand_rows[side]
+
+    // The two ticks that end a stretch have opposite verdicts, so each needs its own step.
+    if part.formula is :prefix(:ends, _) and verdict == :holds {
+      for time in ground.from..ground.to { add_steps(edit steps, parts, below, Span.at(time)) }
+    } else {
+      add_steps(edit steps, parts, below, ground)
+    }
+  }
 }
 
 // Narrows some ticks to those that share a verdict. An undecided tick tells the most.

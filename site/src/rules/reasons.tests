@@ -44,6 +44,28 @@ test "until names the tick that settled it" {
   expect told("a until b", ".", "#")[0].ends_with("so the left isn’t needed.")
 }
 
+test "the end of a stretch is followed down at both its ticks" {
+  expect told("ends (a or b)", "..", "#.")[1..] == [
+    "or holds at tick 0. One side holds, which is enough.",
+    "b is true at tick 0.",
+    "or fails at tick 1. Both sides fail.",
+    "a is false at tick 1.",
+    "b is false at tick 1.",
+  ]
+  expect told("ends a", "##")[1..] == ["a is true at tick 1."]
+}
+
+test "no step is told twice, however deeply ends is nested" {
+  expect told("ends ends a", "#.").map(step => Text(step.cut('.').0)) == [
+    "ends holds at tick 0",
+    "ends holds at tick 0",
+    "a is true at tick 0",
+    "a is false at tick 1",
+    "ends fails at tick 1",
+  ]
+  expect told("ends ".repeat(39) + "a", "#.").size == 1 + 39 * 2
+}
+
 // The reason that's given for the verdict at tick 0.
 fn why(text: Str, a: Str, b: Str) -> Text {
   explain(parts_of(parse(text), trace_of(a, b)), 0, 0)[0].reason
