@@ -16,6 +16,12 @@ const conditions = [
   ),
   ("throughout 5 p", "G[0,5] p", "p holds now and at each of the next 5 ticks."),
   ("next p", "X p", "p holds one tick from now."),
+  (
+    "ends p",
+    "",
+    "p holds now and fails one tick from now, so this is the last tick of its stretch. "
+      + "Neither a split nor the trace’s end counts as ending one.",
+  ),
   ("not p", "!p", "p fails."),
   ("p until q", "p U q", "q holds now or later, and p holds at every tick before that."),
   ("p and q", "p && q", "Both hold."),
@@ -43,11 +49,11 @@ pub view Help() {
       <h3>"Conditions"</h3>
       <dl class="terms">
         for (words, symbols, meaning) in conditions key words {
-          <dt><code>{words}</code><code class="muted">{symbols}</code></dt>
+          <dt><code>{words}</code>if not symbols.is_empty() { <code class="muted">{symbols}</code> }</dt>
           <dd>{meaning}</dd>
         }
       </dl>
-      <p>"The first six bind tightest, and then the rest in this order."</p>
+      <p>"The first seven bind tightest, and then the rest in this order."</p>
       <h3>"Keys"</h3>
       <p>
         "On a signal’s track, Space flips the tick under the playhead, and Enter splits just before it. "
@@ -82,7 +88,7 @@ view Loops() {
   </p>
   <p>
     "Such a trace has no end, so nothing is undecided: “always” can hold, and “eventually” can fail. "
-    "“next”, “within” and “throughout” go round the loop as often as they need, "
+    "“next”, “ends”, “within” and “throughout” go round the loop as often as they need, "
     "and “until” still needs its right side to happen. An example keeps its own loop."
   </p>
 }

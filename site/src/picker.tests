@@ -1,4 +1,4 @@
-import test_tabs { BrowserTab, css, open_tab }
+import test_tabs { BrowserTab, css, open_tab, role }
 import ./reading { enter, track }
 
 with test_tabs
@@ -20,6 +20,18 @@ test "a requirement is rebuilt by picking alone" {
   expect pick(tab, "B1", "Follow with and") == "not (request and grant)"
   expect pick(tab, "B1", "Keep left") == "not request"
   expect pick(tab, "B1", "Change to grant") == "not grant"
+}
+
+test "ends is picked wherever next is, as one step of Undo" {
+  tab = open_tab("/")
+  tab.click(role(:tab, "Until"))
+  enter(tab, "Formula A", "next request")
+  expect pick(tab, "A0", "Change to ends") == "ends request"
+  expect track(tab, "A0")
+    == "fails at ticks 0–2, holds at tick 3, fails at ticks 4–8, holds at tick 9, fails at ticks 10–15"
+  tab.click("Undo")
+  expect tab.value("Formula A") == "next request"
+  expect pick(tab, "A1", "Put inside ends") == "next ends request"
 }
 
 test "a longer deadline rescues the late grant, and an interval stays in order" {

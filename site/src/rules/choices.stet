@@ -32,6 +32,7 @@ pub fn under_prefixes(part: Formula, interval: Interval = usual_interval) -> Lis
     :within(interval),
     :throughout(interval),
     :next,
+    :ends,
     :negation,
   ]
   operators.map(operator => Formula.prefix(operator, part))

@@ -26,7 +26,7 @@ test "another operator keeps the operands in order, and the interval" {
   expect written(alternatives(parse("a or b"), []))
     == "a and b, a or b, a implies b, a iff b, a until b"
   expect written(alternatives(parse("{each("within", "throughout")} 2..3 a"), []))
-    == "always a, eventually a, within 2..3 a, throughout 2..3 a, next a, not a"
+    == "always a, eventually a, within 2..3 a, throughout 2..3 a, next a, ends a, not a"
 }
 
 test "moving one end of an interval keeps the operator and the other end" {
