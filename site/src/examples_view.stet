@@ -26,12 +26,13 @@ live outcomes = pad.sketch.examples.map(example => pad.sketch.requirements.map(f
 
 live letters = List.filled_by(pad.sketch.requirements.size, index => letter(index))
 
+// With four requirements, these fit a window that's 1366 wide and has a scroll bar.
 fn columns_for(names: [Text]) -> List<data_table.Column> {
   var columns: List<data_table.Column> = [
-    headed("Name", 160), headed("Trace", 170), headed("Intended", 155),
+    headed("Name", 154), headed("Trace", 128), headed("Intended", 128),
   ]
-  for name in names { columns.push(headed(name, 130)) }
-  columns.push(data_table.actions_column("Delete"))
+  for name in names { columns.push(headed(name, 120)) }
+  columns.push(data_table.actions_column("Delete", width: 48))
   columns
 }
 

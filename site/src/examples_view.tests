@@ -106,3 +106,31 @@ test "an example's loop outlasts a reload, and goes to another tab and in a link
   friend.click("Open Example 3")
   expect loop_start(friend) == 16
 }
+
+test "on a laptop, every column is shown whole with four requirements" {
+  set_time_limit(3m)
+  tab = open_tab("/")
+  for _ in 0..2 { tab.click("Try a variation of B") }
+  expect tab.texts(css(".outcome"))[7] == "undecided not as intended"
+  repeat_from(tab, 16)
+  tab.click("Keep this trace")
+
+  // This browser draws no scroll bar, so the second width leaves room for one.
+  for width in [1366, 1366 - 17] {
+    tab.resize(width, 768)
+    expect not tab.overflows_horizontally(css("html, .examples div:has(> table), .examples td"))
+    panel = tab.bounding_box(css(".examples"))
+    boxes = tab.bounding_boxes(css(".examples td > *"))
+    expect boxes.size == 3 * 8
+    expect boxes.all(box => panel.x <= box.x and box.x + box.width <= panel.x + panel.width)
+  }
+}
+
+test "on a narrow screen, an example's card leaves room for its labels" {
+  tab = open_tab("/")
+  for width in [390, 768] {
+    tab.resize(width, 800)
+    indent = tab.bounding_box("Open Just in time").x - tab.bounding_box("Name of example 1").x
+    expect indent > 80.0
+  }
+}

@@ -38,13 +38,19 @@
 .examples th { background: var(--paper); }
 .examples > p { margin: 0; }
 .examples input { width: 100%; font-weight: 600; }
-.examples select { width: 8rem; }
+.examples select { width: 8rem; max-width: 100%; }
 .outcome { display: inline-grid; justify-items: start; }
-.outcome small { font-weight: 600; white-space: nowrap; }
+.outcome small { font-weight: 600; white-space: normal; }
 
-.thumbnail { padding: 0.2rem 0.35rem; border: 1px solid var(--border); border-radius: 6px; }
+/* On a narrower screen the rows are cards, which keep their labels in this padding. */
+@media (width > 768px) {
+  .examples :is(th, td):not(:first-child) { padding-inline-start: 0.3rem; }
+  .examples :is(th, td):not(:last-child) { padding-inline-end: 0.3rem; }
+}
+
+.thumbnail { max-width: 100%; padding: 0.2rem 0.35rem; border: 1px solid var(--border); border-radius: 6px; }
 .thumbnail:hover, .thumbnail[aria-pressed=true] { border-color: var(--ink); box-shadow: 0 0 0 1px var(--ink); }
-.thumbnail svg { display: block; width: 8rem; fill: var(--ink); }
+.thumbnail svg { display: block; width: 8rem; max-width: 100%; fill: var(--ink); }
 .thumbnail .baseline { opacity: 0.3; }
 .thumbnail .repeated { fill: var(--loop-ink); opacity: 0.2; }
 .thumbnail small { display: block; color: var(--loop-ink); font-size: 0.72rem; line-height: 1.3; text-align: end; }
