@@ -12,7 +12,10 @@ import ./rules/trace { max_signals }
 type Reading = ready(Formula) | needs_signals(Formula, names: Text) | refused(Text)
 
 fn read(text: Str, sketch: Sketch) -> Reading {
-  formula = parse(text, names: sketch.trace.names()) catch problem { return :refused(problem.message) }
+  formula = parse(text, names: sketch.trace.names()) catch problem {
+    return :refused(problem.message)
+  }
+
   if not sketch.has_room_for(formula) {
     return :refused("A sketch can have up to {max_signals} signals.")
   }

@@ -49,7 +49,9 @@ pub view Help() {
       <h3>"Conditions"</h3>
       <dl class="terms">
         for (words, symbols, meaning) in conditions key words {
-          <dt><code>{words}</code>if not symbols.is_empty() { <code class="muted">{symbols}</code> }</dt>
+          <dt>
+            <code>{words}</code>if not symbols.is_empty() { <code class="muted">{symbols}</code> }
+          </dt>
           <dd>{meaning}</dd>
         }
       </dl>
