@@ -79,10 +79,12 @@ In a window of 1366 by 768, the Examples table shows every column whole, even wi
 - The trace's end doesn't end a stretch, so `ends request` is undecided at the last tick if request is
   true there. On a trace that repeats, the loop's start decides it. A split doesn't end a stretch either.
 - Where it fails, one tick of `p` is highlighted: this one if `p` fails here, or else the next. Where it
-  holds or is undecided, both are.
+  holds or is undecided, both are. Where it holds, the side panel follows both ticks down, and leaves out
+  a step that it has already given.
 - No signal can be given the name `ends` now. A saved sketch or a link that already has such a signal
   keeps it. In that sketch, the word is the condition if a signal or a condition follows it, and otherwise
   the signal, so `ends ends` is where that signal's stretches end.
+- The page from before `ends` can't read a sketch that uses it, so reload any tab that's still running it.
 
 ### Unfinished formulas
 
@@ -169,9 +171,11 @@ It's also proved that:
 
 - That undecided isn't overcautious: if no signal is used both for and against a formula, an undecided
   verdict has one future that satisfies it and one that doesn't. This is tried on random formulas.
+  `ends` uses its part both ways, so its undecided ticks are only tried on examples.
 - That the time past the end lights up on a signal just when the verdict is undecided.
 - Reading and writing formulas. Every spelling of every operator is tried alone, and in random
   formulas with the fewest brackets. A new spelling needs a place in parser.tests too.
+- That a saved sketch or a link with a signal called `ends` still opens, and means what it did.
 - The words of the explanations, for each operator with each verdict, and of the paraphrases. Random
   paraphrases are read back, word for word, as the formulas that they came from.
 - That a pick changes just its own part, and which ticks a drag paints.
@@ -186,6 +190,7 @@ It's also proved that:
 - The examples, Undo, links and the keys, with and without loops, and dragging the loop's marker.
 - That the side panel's words name only ticks on the ruler, which is tried on random repeating traces.
 - That the ruler and the signals stay in sight and in line, and never hide the focus.
+- That the Examples table fits a laptop's window, with room for a scroll bar.
 - The search for a trace that tells two requirements apart. It's random, and stops at 64 ticks, so
   finding none proves nothing.
 - What the page draws. Page tests read back its tracks, highlights, reasons and scores, and some bars'
