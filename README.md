@@ -129,21 +129,22 @@ These are proved for every formula and trace, whether it ends or repeats. The fi
 
 | Rule | What's proved | Where |
 |-|-|-|
-| Verdicts are exact at every whole tick. | A track has one verdict for each tick. It's "holds" exactly where the three-valued definition confirms the formula, and "fails" exactly where that refutes it. The definition reads the drawn signals itself, so this covers looking one up. | judge.stet, against meaning.stet |
+| Verdicts are exact at every whole tick. | A track has one verdict for each tick. It's "holds" or "fails" exactly where the drawn signals settle it, working part by part in three-valued logic. Everywhere else it's undecided. | judge.stet, against meaning.stet |
 | What depends on time past the end is undecided. | A verdict of "holds" or "fails" is right, by the ordinary two-valued meaning, on every run that begins with the trace. So if two futures disagree, the verdict is undecided. | future.stet |
-| On a repeating trace, every verdict is right for the endless run. | The same holds on the run that goes round the loop forever, whose time has no limit. No verdict is undecided, if the trace has the signals that the formula reads. | future.stet, looping.stet |
+| On a repeating trace, every verdict is right for the endless run. | Each verdict is right, by the ordinary meaning, on the run that goes round the loop forever. No verdict is undecided, if the trace has the signals that the formula reads. | future.stet, looping.stet |
 | Switching the loop on overturns nothing. | Wherever the loop starts, each "holds" and "fails" of the trace that ends stays as it was. | looping.stet |
 | Appending a copy of the loop changes no verdict. | Each old tick keeps its verdict, and each copied tick has that of its original. The loop may stay where it started, or move on to the copy. | looping.stet |
 | Splitting a stretch never changes a verdict. | Every track is the same after a split or a join, at any edge of any signal. Inside a stretch, the split or join does happen, at just that edge of that signal, and never at or past the trace's end. | splitting.stet, trace.stet |
 | Each part has its own track. | The first row is the whole formula, each operand has a row below its operator's, and each row's track is exact. A track or a signal is cut into bars with no gap or overlap, and all of a bar's ticks have the same value. | parts.stet, signal.stet |
 | The highlights are enough. | However the signals are redrawn outside their highlights, with the length and the loop left alone, the verdict stays the same. | highlighting.stet |
 | Nothing else is highlighted. | A tick is highlighted exactly if it's the one that was asked about, or a highlighted verdict rests on it. On a repeating trace, the future never is. | evidence.stet, against relevance.stet, and highlighting.stet |
-| A decided verdict rests on no tick to spare. | If just the operands' ticks that it rests on were known, less any one, it would be undecided. | sparing.stet |
+| A decided part rests on no spare tick of the parts just below it. | If only those ticks were known, and any one of them were left out, the part would be undecided. | sparing.stet |
 
 It's also proved that:
 
 - Judging always ends, and can't panic unless it runs out of stack.
-- Each step of an explanation has the verdict that its part has at all the ticks that it names.
+- Each step in the side panel is about some ticks of one part, and has that part's verdict at all of
+  them. Which steps are given, and the sentence under each, are only tested.
 - Painting a span sets just those ticks, and a flip changes just its own. A drag never changes a
   value that's hidden past the trace's end.
 - Two tracks are said to disagree at just the ticks where they do, and a track is said to be undecided
@@ -153,17 +154,20 @@ It's also proved that:
 - Adding a sketch, or deleting the open one, keeps all the others, in order.
 - When another tab's sketches are taken in, the open one stays open if it's still there unchanged, or
   if it's the only one that changed.
-- No two requirements share an id. Removing a requirement or a sketch takes away just its own ids, and
-  leaves the others on the same formulas. Adding a sketch, or any other edit of one, moves no id.
+- Each requirement has an id of its own. Removing a requirement or a sketch leaves the other ids on the
+  same formulas. Adding or editing a sketch in this tab leaves each id with the same sketch and letter.
+  That unfinished text, folds and the explanation follow these ids is only tested.
 
 ### Where the proofs stop
 
-- They begin at a formula and a trace, and end at verdicts and spans. Reading the typed text, wording
-  an explanation, and all that the views pass in or draw are only tested.
-- That a sketch's traces have every signal that its requirements read is checked on reading, and only
-  tested of edits.
-- "No tick to spare" is about one operator at a time. Over a whole formula, the highlights aren't
-  always the fewest that would do. An undecided verdict highlights all that it has looked at, and no
+- They cover the calculations, and not the page around them. Reading what's typed, putting results into
+  words and on the screen, saving, links and Undo are only tested. So no proof says that work is never lost.
+- "Undecided" doesn't promise that the future could go either way. `ends within 3 grant` can be
+  undecided near the trace's end, at a tick where every future makes it fail.
+- That a sketch has every signal that its requirements use is checked whenever it's loaded. That edits
+  keep it so is only tested.
+- Over a whole formula, the highlights aren't always the fewest that would do, since spare ticks are
+  ruled out for one part at a time. An undecided verdict highlights all that it has looked at, and no
   proof says that each of those ticks matters.
 - Apart from judging, the proofs are about calls that return, and don't rule out a panic.
 
