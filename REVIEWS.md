@@ -62,3 +62,74 @@ These are gaps that README.md names or allows, and that could hurt a user.
    second's. It does say "Your changes couldn't be saved", and asks before leaving, but a reload drops
    its new sketch. README.md describes another outcome, that it saves over the other tab's edit. Should
    the page say how to rescue the work?
+
+## 2027-01-08, of 7e51794
+
+A second look at the same code, where the review above didn't go. Two more bugs were found, both about
+a field that's still being typed in. No verdict, and no sentence in the side panel, was wrong.
+
+### What was tried
+
+All of it was on the released site, in Chromium.
+
+- The side panel's words, for every operator at every tick of 480 random sketches, with and without
+  loops. In 13,611 questions, each step's verdict and sentence matched a separately written evaluator.
+- What the search misses. For 690 random formulas, each beside a small variation, its answer was at
+  least as telling as the best of all traces of up to 4 ticks and all loops of up to 3. Longer windows
+  and equivalent formulas were tried by hand.
+- Typing without Enter, and then a click, a tap, a drag, Ctrl+Z, a link, or an edit in another tab.
+- Shortcuts after the focused control has gone, and coming back by Back after another tab has saved.
+- Hostile links, with 20,000 brackets, huge numbers, markup, control characters and a signal called
+  `__proto__`. Each was refused, or opened and survived a reload.
+- Editing after saved text was refused, which kept that text. Copy link on plain HTTP, which worked.
+- 100 sketches of 8 signals and 30 examples each, where a flip took about 0.5 s.
+- A phone's screen, high contrast and printing.
+
+### Bugs
+
+**1. A link that opens in the same tab throws away the note, title or name that's being typed.**
+
+- Input: on a fresh page, replace Deadline's note with "My own words", and leave the caret there. Send
+  that tab to a sketch's link, such as the one to "L" above. Then go back to Deadline.
+- Right answer: the note is "My own words", as it is if the tab is sent to any other page. README.md
+  says that leaving the page saves each text field, and that closing it saves what you're typing.
+- What it did: "L" opened, and Deadline had its old note. There was no warning, and Undo didn't bring
+  the words back. A title, a signal's name and an example's name were lost in the same way. A formula
+  stayed in its field.
+- The field has to keep the focus until the link opens, and nothing was lost if Tab was pressed first.
+  The tab was sent by DevTools' `Page.navigate`. A click on a bookmarked link should do the same, but
+  the headless browser has no bookmarks to try.
+
+**2. After a formula is typed, the first click on "Keep this trace" or the search often does nothing.**
+
+- Input: on a fresh page of 1366 by 768, replace A with `always (ends request implies within 3 grant)`.
+  Without pressing Enter, click "Keep this trace" once with the mouse. Or click "Find a trace that tells
+  A and B apart", or B's Remove button.
+- Right answer: the formula is used, and the button does its job. Leaving a field uses its formula, and
+  the same click does keep the trace if the new A is `always (request implies within 3 grant)`.
+- What it did: the formula was used, and the button moved out from under the pointer before it was let
+  go. No example was kept, no search ran, and B stayed, each with no message. Someone who takes the
+  trace for kept, and then opens an example over it, has only Undo to get it back.
+- It happened in all 12 runs where the button moved, with presses of 10 and 100 ms, and in none of the 14
+  where Enter came first. For the search, it's enough to change B to
+  `always (request implies within 5 grant)`.
+
+### For the owner to decide
+
+1. **The search misses an off-by-one in a window of only ten ticks.** In Deadline, make A
+   `always (request implies throughout 10 grant)`, and B the same with 11. It says that they agreed on
+   all 800 traces, and said so at each of five tries. Yet A holds and B fails on 12 ticks, with request
+   at 0, grant at 0–10 and the loop from 11. It also missed 12, 15, 16, 22, 25 and 30, each against one
+   more, and `within 100` against `within 200`, which no trace of 64 ticks can tell apart. It does call
+   its answer a hint, but this is the kind of slip that the page is for. Should it try harder?
+2. **The search can tell apart two requirements that mean the same.** `ends within 3 grant` and
+   `grant and throughout 1..4 not grant` agree on every endless run. Under "Do they mean the same?", the
+   search replaces the drawing and says "A and B disagree on this trace", since A is undecided where B
+   fails. README.md allows that, but the message is the same as for a real difference. Should it say
+   that it found none where one holds and the other fails?
+3. **In high contrast, the verdicts' bars and all the highlights vanish.** With `forced-colors: active`,
+   light or dark, a computed track is only a few loose marks, so there's no seeing where a verdict starts
+   or stops. The side panel still speaks of "highlighted ticks". Should the page support that mode?
+4. **A printout is blank under the playhead.** In Deadline, move the playhead to tick 9, and print to PDF
+   without backgrounds. The request at tick 9, which is why A fails, is missing from every track. Should
+   the page be printable?
