@@ -1,5 +1,5 @@
 // Clicks that are made while a field still holds what was typed.
-import test_tabs { BrowserTab, css, open_tab, wait }
+import test_tabs { BrowserTab, css, open_tab, role, wait }
 import ./reading { true_stretches }
 
 with test_tabs
@@ -61,4 +61,89 @@ test "a press that's dragged away uses the formula, and does nothing else" {
   tab.pointer_up()
   expect tab.is_visible(longer_track)
   expect tab.count(css(".requirement")) == 2 and tab.count(css(".signal")) == 2
+}
+
+// The labels that each name one control on the page, apart from those that are disabled.
+fn controls(tab: BrowserTab) -> List<Text> {
+  var labels = List<Text>()
+  for (opening, closing) in [("[", "]"), ("<", ": \"")] {
+    for piece in tab.screen().split_text(opening).list()[1..] {
+      labels.push(piece.cut_text(closing).0.replace(", on", ""))
+    }
+  }
+
+  labels.filter(label => tab.count(label) == 1 and tab.is_enabled(label))
+}
+
+// What a click on the control comes to, and then what one Undo leaves of that.
+fn outcome(tab: BrowserTab, control: Str, by_finger: Bool) -> List<Text> {
+  if by_finger { tab.tap(control) } else { press_and_release(tab, control) }
+  clicked = tab.screen()
+  for _ in 0..2 { tab.press("escape") }
+  if tab.is_enabled("Undo") { tab.click("Undo") }
+  [clicked, tab.screen()]
+}
+
+fn start_typing(tab: BrowserTab, field: Str, text: Str) {
+  tab.store(:unsent, "notebook", none)
+  tab.reload()
+  tab.type(field, text)
+}
+
+test "a click on any control does the same, whether or not Enter was pressed first" {
+  set_time_limit(10m)
+
+  // The first moves everything below it, so it's tried with every control, and the rest with some.
+  (field, text, stride, by_finger) = each(
+    ("Formula A", "grant", 1, false),
+    ("Formula A", "X X X X X X grant", 4, true),
+    ("Title", "A much longer title", 5, false),
+    ("Name of grant", "acknowledgement", 3, false),
+  )
+
+  (hasty, careful) = (laptop("hasty"), laptop("careful"))
+  before = controls(careful)
+  reading.enter(careful, field, text)
+
+  // A new formula's tracks aren't the old one's, even where they have the same label.
+  lasting =
+    controls(careful).filter(it => before.has(it) and it != field and not it.starts_with("A: "))
+  expect lasting.size > 30
+  for i in 0..lasting.size by stride {
+    for tab in [hasty, careful] { start_typing(tab, field, text) }
+    careful.press("enter")
+    control = lasting[i]
+    expect (control, outcome(hasty, control, by_finger))
+      == (control, outcome(careful, control, by_finger))
+  }
+}
+
+test "a drag that begins while a signal's name is being typed isn't lost" {
+  (control, line) = each(("Draw request", "true at tick 12"), ("Trace length", "33 ticks"))
+  tab = laptop()
+  tab.type("Name of grant", "ack")
+  press_and_release(tab, control)
+  expect tab.is_visible("Draw ack") and tab.screen().contains(line)
+}
+
+test "a part's button or a step of the explanation is for the part that it named" {
+  tab = laptop()
+  tab.type("Formula A", longer)
+  if each(true, false) {
+    press_and_release(tab, css("[data-part=A3] .operator"))
+    expect tab.is_visible(role(:dialog, "Change within 3"))
+  } else {
+    press_and_release(tab, "within 5 grant fails at tick 9")
+    expect tab.texts(css(".why button"))[0] == "within 3 grant fails at tick 9"
+  }
+}
+
+test "a tap that draws does nothing else, though the page scrolls under the finger" {
+  tab = laptop()
+  reading.enter(tab, "Formula A", "X ".repeat(20) + "grant")
+  tab.type("Formula A", "grant")
+  tab.scroll_by("Formula A", 0.0, 2000.0)
+  tab.tap("Draw request")
+  expect tab.count(css("[data-part^=A]")) == 1
+  expect true_stretches(tab, "request") == "tick 2, tick 9, tick 12, tick 21"
 }
