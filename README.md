@@ -36,6 +36,10 @@ The six sketches that you start with each show a common slip. Your work is saved
 and Copy link puts a whole sketch in a link. A sketch has up to 64 ticks, 8 signals, 30 examples, and
 4 requirements of 40 parts each.
 
+A click uses what you've typed, and then does its own job, just as if you had pressed Enter first. A
+part's track or button, or a step in the side panel, is for the same place in the new formula. If
+there's no such place, the button does nothing, and the others ask about the whole formula.
+
 Closing the page saves what you're typing. The browser asks first if any sketch has an unfinished
 formula, or if storage is full. Tabs share their sketches, and an edit in one clears the others' Undo.
 
@@ -191,6 +195,8 @@ It's also proved that:
   seen, apart from the two ways above.
 - That unfinished text, folds and the explanation follow their requirements' ids, and that the ids are
   right after Undo, Redo and another tab's edits. Random steps in two tabs are compared with a plain model.
+- That a click does the same with or without Enter first. Each control on the first screen is tried
+  after a formula is typed, and some after a title or a name, or by a finger.
 - The examples, Undo, links and the keys, with and without loops, and dragging the loop's marker.
 - That the side panel's words name only ticks on the ruler, which is tried on random repeating traces.
 - That the ruler and the signals stay in sight and in line, and never hide the focus.
@@ -210,10 +216,10 @@ Saved text that's refused is left in the browser's storage, and the page says so
 
 site/src/rules has the rules, with no vars or views. In site/src, pad.stet has the sketches, their
 history and the unfinished text, drawing.stet the drag that's under way, and playhead.stet the verdict
-that's being explained. rules/timeline.stet says which drawn tick each time falls on, and strips.stet
-lets the ruler stay in sight on a board that scrolls sideways. What belongs to a requirement is kept by
-its id, from rules/notebook.stet. The rest is views and keys, starting from app.stet. The styles are in
-site/style.css and site/styles.
+that's being explained. typing.stet says when a field hands over its text. rules/timeline.stet says
+which drawn tick each time falls on, and strips.stet lets the ruler stay in sight on a board that
+scrolls sideways. What belongs to a requirement is kept by its id, from rules/notebook.stet. The rest
+is views and keys, starting from app.stet. The styles are in site/style.css and site/styles.
 
 The page uses Stet's look, icons, data_table, undo, tabs, menus, dialog, toasts, tooltips and
 shortcuts. It leaves out these parts:

@@ -54,7 +54,9 @@ pub view Requirement(id: RequirementId) {
         <CopyAndRemove index={@index}/>
       </div>
     </header>
-    for row, part in @parts key row {
+    // A part's button outlasts an edit above it, even one that's made as it's clicked.
+    for row, part in @parts key part.path {
+      // allow(old-index): the row is only drawn, and no handler reads it.
       if row == 0 or not @is_folded { <PartRow index={@index} row={row} part={part}/> }
     }
   </section>
@@ -101,7 +103,7 @@ view PartRow(index: Int, row: Int, part: Part) {
     data-part="{letter(index)}{row}"
   >
     <div class="track-label" style.--depth={part.path.size} class.nested={row > 0}>
-      <Picker key={part.path} index={index} part={part}/>
+      <Picker index={index} part={part}/>
     </div>
     <ScrubLane
       label="{letter(index)}: {@text}"
