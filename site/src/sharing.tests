@@ -32,3 +32,26 @@ test "opening a link leaves the page at its own address, so a reload and the nex
   friend.click("Copy link")
   expect friend.address() == home and friend.copied() == link
 }
+
+// A sketch called "L", with one signal, a.
+const link_to_l = "/#eyJ0aXRsZSI6ICJMIiwgInRyYWNlIjogeyJsZW5ndGgiOiAzLCAic2lnbmFscyI6IFtbImEiLCAiIyJdXX0sICJyZXF1aXJlbWVudHMiOiBbImEiXX0"
+
+test "a note that's being typed when a link opens goes to its own sketch" {
+  tab = open_tab("/")
+  tab.type("Note", "My own words")
+  tab.visit(link_to_l)
+  expect (tab.value("Title"), tab.value("Note")) == ("L", "")
+  tab.click(role(:tab, "Deadline"))
+  expect tab.value("Note") == "My own words"
+  tab.reload()
+  expect tab.value("Note") == "My own words"
+}
+
+test "a signal's name that's being typed when a link opens renames just that signal" {
+  tab = open_tab("/")
+  tab.type("Name of grant", "ack")
+  tab.visit(link_to_l)
+  expect tab.value(css(".signal input")) == "a"
+  tab.click(role(:tab, "Deadline"))
+  expect tab.value("Formula A") == "always (request implies within 5 ack)"
+}
