@@ -1,5 +1,5 @@
 import test_tabs { BrowserTab, css, open_blank_tab, open_tab, role }
-import ./reading { enter }
+import ./reading { enter, text_fields }
 
 with test_tabs
 
@@ -41,15 +41,6 @@ test "a note that's still being typed outlasts a reload" {
   tab.type("Note", "Every request is answered in time")
   tab.reload()
   expect tab.value("Note") == "Every request is answered in time"
-}
-
-// The fields are found on the page, so one that's added later is tried too.
-fn text_fields(tab: BrowserTab) -> List<Text> {
-  selector = ":is(textarea, input:not([type=range], [type=checkbox]))"
-  labels = tab.screen().split('<').list()[1..].map(field => Text(field.cut(':').0))
-  found = labels.filter(label => tab.count(css("{selector}[aria-label='{label}']")) == 1)
-  expect found.size == tab.count(css(selector)) and found.has("Note")
-  found
 }
 
 test "what's being typed in any text field is saved when the page is left or hidden" {

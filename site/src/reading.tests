@@ -45,3 +45,12 @@ pub fn repeat_from(tab: BrowserTab, start: Int) {
   if loop_start(tab) is none { tab.click("Repeat forever") }
   drag(tab, "Loop start", F64(loop_start(tab) else panic("no loop")) + 0.5, F64(start) + 0.5)
 }
+
+// The fields are found on the page, so one that's added later is tried too.
+pub fn text_fields(tab: BrowserTab) -> List<Text> {
+  selector = ":is(textarea, input:not([type=range], [type=checkbox]))"
+  labels = tab.screen().split('<').list()[1..].map(field => Text(field.cut(':').0))
+  found = labels.filter(label => tab.count(css("{selector}[aria-label='{label}']")) == 1)
+  expect found.size == tab.count(css(selector)) and found.has("Note")
+  found
+}

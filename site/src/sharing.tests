@@ -1,13 +1,12 @@
-import test_tabs { css, open_tab, role }
-import ./reading { enter }
+import test_tabs { BrowserTab, css, open_tab, role }
+import ./reading { enter, text_fields }
 
 with test_tabs
 
 test "a link adds its sketch to someone else's, and only once" {
   tab = open_tab("/")
   enter(tab, "Formula A", "request until grant")
-  tab.click("Copy link")
-  link = "/#{(tab.copied() else "").cut('#').1 else panic("no link")}"
+  link = copy_link_of(tab)
 
   friend = open_tab(link, browser: "friend")
   friend.reload()
@@ -54,4 +53,45 @@ test "a signal's name that's being typed when a link opens renames just that sig
   expect tab.value(css(".signal input")) == "a"
   tab.click(role(:tab, "Deadline"))
   expect tab.value("Formula A") == "always (request implies within 5 ack)"
+}
+
+fn copy_link_of(tab: BrowserTab) -> Text {
+  tab.click("Copy link")
+  "/#{(tab.copied() else "").cut('#').1 else panic("no link")}"
+}
+
+// All that's shown of the open sketch, and then of the first.
+fn open_and_first(tab: BrowserTab) -> List<Text> {
+  open = tab.screen()
+  tab.click(css("[role=tab]:first-child"))
+  [open, tab.screen()]
+}
+
+test "a link does the same whether or not the field that's being typed in was left first" {
+  set_time_limit(5m)
+  author = open_tab("/", browser: "author")
+  own = copy_link_of(author)
+  author.click(role(:tab, "Until"))
+  links = [link_to_l, copy_link_of(author), own]
+  shift = each(0..links.size)
+
+  (hasty, careful) = (open_tab("/", browser: "hasty"), open_tab("/", browser: "careful"))
+
+  // From the bottom up, so that the formulas are typed before their signals are renamed.
+  for i, field in reverse text_fields(hasty) {
+    typed = if field.starts_with("Formula") { "X ".repeat(i) + "grant" } else { "mine{i}" }
+    for tab in [hasty, careful] { tab.type(field, typed) }
+    careful.press("tab")
+    for tab in [hasty, careful] { tab.visit(links[(i + shift) % links.size]) }
+    expect (field, open_and_first(hasty)) == (field, open_and_first(careful))
+  }
+}
+
+test "a formula that can't be used yet is still there after a link" {
+  tab = open_tab("/")
+  tab.type("Formula A", "always (")
+  tab.visit(link_to_l)
+  expect tab.value("Formula A") == "a"
+  tab.click(role(:tab, "Deadline"))
+  expect tab.value("Formula A") == "always ("
 }
