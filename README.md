@@ -40,8 +40,9 @@ A click uses what you've typed, and then does its own job, just as if you had pr
 part's track or button, or a step in the side panel, is for the same place in the new formula. If
 there's no such place, the button does nothing, and the others ask about the whole formula.
 
-Closing the page saves what you're typing. The browser asks first if any sketch has an unfinished
-formula, or if storage is full. Tabs share their sketches, and an edit in one clears the others' Undo.
+Closing the page saves what you're typing, and so does opening a link. The browser asks before closing
+if any sketch has an unfinished formula, or if storage is full. Tabs share their sketches, and an edit
+in one clears the others' Undo.
 
 The explained part and the folds stay with their requirements when another is removed, or when that's
 undone or redone. If the explained requirement goes, the whole of the one that takes its letter is
@@ -191,8 +192,8 @@ It's also proved that:
   removing a signal changes no verdict. Random edits are compared with plain lists.
 - That the sketches are saved as they are, unless storage is full. This is checked after each event of
   every page test (pad.stet).
-- That leaving the page saves each text field, and that a tab doesn't save over sketches that it hasn't
-  seen, apart from the two ways above.
+- That leaving the page or opening a link saves each text field, and that a tab doesn't save over
+  sketches that it hasn't seen, apart from the two ways above.
 - That unfinished text, folds and the explanation follow their requirements' ids, and that the ids are
   right after Undo, Redo and another tab's edits. Random steps in two tabs are compared with a plain model.
 - That a click does the same with or without Enter first. Each control on the first screen is tried

@@ -120,7 +120,7 @@ test "leaving asks about usable text that's still waiting, unless it says nothin
   expect asks_before_leaving(tab) == is_new
 }
 
-test "leaving asks about usable text whose sketch was closed in the middle of the typing" {
+test "a link uses the formula that's being typed, so leaving has nothing to ask about" {
   tab = open_tab("/")
   tab.click("Copy link")
   link = "/#{(tab.copied() else "").cut('#').1 else panic("no link")}"
@@ -129,8 +129,8 @@ test "leaving asks about usable text whose sketch was closed in the middle of th
   tab.visit(link)
   expect tab.value("Title") == "Deadline"
   tab.click(role(:tab, "Until"))
-  expect tab.value("Formula A") == "next grant" and tab.is_visible("A: request until grant")
-  expect asks_before_leaving(tab)
+  expect tab.value("Formula A") == "next grant" and tab.is_visible("A: next grant")
+  expect not asks_before_leaving(tab)
 }
 
 test "a rename doesn't rewrite unfinished text, and undoing the rename drops it" {

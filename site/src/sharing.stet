@@ -5,6 +5,7 @@ import router
 import widgets/toasts
 import ./pad
 import ./rules/saved { from_fragment, to_fragment }
+import ./typing
 
 // Where the page is on its site, which may be in any folder.
 live own_address = Text(router.url.cut('#').0)
@@ -31,10 +32,13 @@ task open_link {
 
   if router.fragment().is_empty() { return }
   match from_fragment(router.fragment()) {
-    some(shared) => if pad.notebook.sketches.find(shared) is some(index) {
-      pad.open(index)
-    } else {
-      pad.add(shared)
+    some(shared) => {
+      await typing.finish()
+      if pad.notebook.sketches.find(shared) is some(index) {
+        pad.open(index)
+      } else {
+        pad.add(shared)
+      }
     }
     none =>
       toasts.show("That link doesn’t hold a sketch. It may have been cut short.", kind: :error)

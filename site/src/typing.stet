@@ -14,6 +14,12 @@ var pressed: Element? = none
 // Whether the latest press left a field in order to draw.
 var has_left_to_draw = false
 
+// A field that's removed hands over nothing, so await this before opening a sketch unasked.
+pub fn finish() {
+  leave_field()
+  await next_draw()
+}
+
 fn leave_field() {
   if focused_field() is some(field) { field.blur() }
 }
