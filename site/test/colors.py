@@ -5,18 +5,12 @@ A page test can only read a canvas's pixels. So this takes pictures of the built
 light and dark, and compares them with answers that were worked out by hand.
 """
 import colorsys
-import contextlib
-import functools
-import http.server
-import json
 import os
-import shutil
 import signal
-import subprocess
 import sys
 import tempfile
-import threading
-import time
+
+from chromium import open_tab, serve
 
 # A pixel is g for green, r for red, y for a highlight's yellow, b for blue, or a dot if it's gray.
 HUES = [("r", 0, 20), ("y", 35, 65), ("g", 90, 170), ("b", 200, 260), ("r", 340, 360)]
@@ -87,72 +81,6 @@ def color_letter(pixel):
     return next((letter for letter, low, high in HUES if low <= hue <= high), "?")
 
 
-class Tab:
-    """A tab of a Chromium that speaks the DevTools protocol on its standard input and output."""
-
-    def __init__(self, process):
-        self.process, self.calls, self.session = process, 0, {}
-        target = self.send("Target.createTarget", url="about:blank")
-        self.session = self.send("Target.attachToTarget", flatten=True, **target)
-
-    def send(self, method, **params):
-        self.calls += 1
-        request = {"id": self.calls, "method": method, "params": params, **self.session}
-        self.process.stdin.write(json.dumps(request).encode() + b"\0")
-        self.process.stdin.flush()
-        while (reply := self.receive()).get("id") != self.calls:
-            pass
-        if "error" in reply or "exceptionDetails" in reply["result"]:
-            sys.exit(f"{method} failed: {reply}")
-        return reply["result"]
-
-    def receive(self):
-        message = bytearray()
-        while (byte := self.process.stdout.read(1)) != b"\0":
-            message += byte or sys.exit("Chromium has stopped.")
-        return json.loads(message)
-
-    def call(self, function, *arguments):
-        code = f"({function})(...{json.dumps(arguments)})"
-        reply = self.send("Runtime.evaluate", expression=code, awaitPromise=True, returnByValue=True)
-        return reply["result"].get("value")
-
-
-@contextlib.contextmanager
-def open_tab():
-    names = [os.environ.get("CHROME"), os.environ.get("CHROME_PATH")]
-    names += ["chrome-headless-shell", "chromium", "chromium-browser", "google-chrome"]
-    program = next((name for name in names if name and shutil.which(name)), None)
-    if program is None:
-        sys.exit("This needs Chromium, on the PATH or named by CHROME_PATH.")
-
-    with tempfile.TemporaryDirectory(ignore_cleanup_errors=True) as profile:
-        flags = ["--headless", "--remote-debugging-pipe", "--disable-background-networking"]
-        flags += ["--force-color-profile=srgb", f"--user-data-dir={profile}"]
-        if os.environ.get("STET_NO_BROWSER_SANDBOX") == "1":
-            flags.append("--no-sandbox")
-
-        # Chromium takes its pipes as descriptors 3 and 4.
-        command = ["sh", "-c", 'exec "$@" 3<&0 4>&1 </dev/null >/dev/null 2>&1', "sh", program]
-        with subprocess.Popen(command + flags, stdin=subprocess.PIPE, stdout=subprocess.PIPE) as it:
-            try:
-                yield Tab(it)
-            finally:
-                it.terminate()
-
-
-class QuietHandler(http.server.SimpleHTTPRequestHandler):
-    def log_message(self, *_):
-        pass
-
-
-def serve(folder):
-    handler = functools.partial(QuietHandler, directory=folder)
-    server = http.server.ThreadingHTTPServer(("127.0.0.1", 0), handler)
-    threading.Thread(target=server.serve_forever, daemon=True).start()
-    return f"http://127.0.0.1:{server.server_port}/"
-
-
 def mistakes_on_screen(tab, scheme, cases):
     tab.send("Emulation.setEmulatedMedia", features=[{"name": "prefers-color-scheme", "value": scheme}])
     tab.call(SETTLE)
@@ -168,12 +96,10 @@ def main():
     signal.signal(signal.SIGALRM, lambda *_: sys.exit("The page wasn't drawn in time."))
     signal.alarm(180)
     mistakes = []
-    with open_tab() as tab:
+    with tempfile.TemporaryDirectory(ignore_cleanup_errors=True) as profile, open_tab(profile) as tab:
         size = {"width": 1280, "height": 1200, "deviceScaleFactor": 1, "mobile": False}
         tab.send("Emulation.setDeviceMetricsOverride", **size)
-        tab.send("Page.navigate", url=serve(os.environ["SITE"]))
-        while not tab.call(FIND_BOXES, ".examples .verdict"):
-            time.sleep(0.1)
+        tab.visit(serve(os.environ["SITE"]))
 
         for button, cases in SCREENS:
             if button:
