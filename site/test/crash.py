@@ -1,0 +1,58 @@
+#!/usr/bin/env python3
+"""A link that's opened straight after a crash loses neither the user's work nor its own sketch.
+
+A page test can't kill its browser, so this kills a real one and starts it again.
+"""
+import os
+import signal
+import sys
+import tempfile
+import time
+
+from chromium import open_tab, serve
+
+# A sketch called "L".
+LINK = (
+    "#eyJ0aXRsZSI6ICJMIiwgInRyYWNlIjogeyJsZW5ndGgiOiAzLCAic2lnbmFscyI6IFtbImEiLCAiIyJdXX0sICJyZXF1aXJl"
+    "bWVudHMiOiBbImEiXX0"
+)
+
+# A star marks the one that's open.
+WANTED = ["Mine", "Brackets", "Does now count?", "Until", "Settling down", "Again and again", "L*"]
+
+READ_TITLES = """() =>
+  [...document.querySelectorAll("[role=tab]")].map(it => it.textContent + (it.ariaSelected == "true" ? "*" : ""))"""
+
+
+def enter_title(tab, title):
+    tab.call("() => document.querySelector('[aria-label=Title]').select()")
+    tab.send("Input.insertText", text=title)
+    tab.send("Input.dispatchKeyEvent", type="keyDown", key="Enter", windowsVirtualKeyCode=13, text="\r")
+
+
+def expect_titles(tab, when):
+    if (seen := tab.call(READ_TITLES)) != WANTED:
+        sys.exit(f"{when}:\n  wanted {WANTED}\n  seen   {seen}")
+
+
+def main():
+    signal.signal(signal.SIGALRM, lambda *_: sys.exit("The page wasn't drawn in time."))
+    signal.alarm(180)
+    site = serve(os.environ["SITE"])
+    with tempfile.TemporaryDirectory(ignore_cleanup_errors=True) as profile:
+        with open_tab(profile) as tab:
+            tab.visit(site)
+            enter_title(tab, "Mine")
+            time.sleep(4)
+
+        with open_tab(profile) as tab:
+            tab.visit(site + LINK)
+            time.sleep(3)
+            expect_titles(tab, "After the crash")
+            tab.send("Page.navigate", url="about:blank")
+            tab.visit(site)
+            time.sleep(1)
+            expect_titles(tab, "After loading the page again")
+
+
+main()
