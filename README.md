@@ -54,6 +54,16 @@ the window's height. A track or a field that gets the keyboard's focus is never 
 
 In a window of 1366 by 768, the Examples table shows every column whole, even with four requirements.
 
+### Links
+
+- A link's sketch is added after your own and opened. If you have it already, yours is opened.
+- After a crash, your last save comes back a moment after the page opens, and the link's sketch is
+  then added to that. An edit that you make within that moment is lost.
+- For a minute, a tab adds its link's sketch again if it's saved over by a tab that never saw it. One
+  that you edit, delete or undo doesn't come back.
+- A tab that's still running an earlier version of the page may be unable to save once a link has been
+  opened in another, and says so. Reload it first.
+
 ### Traces that repeat
 
 - The loop starts at the last tick when it's switched on. Lengthening the trace leaves the start alone,
@@ -196,6 +206,8 @@ It's also proved that:
   sketches that it hasn't seen, apart from the two ways above.
 - That unfinished text, folds and the explanation follow their requirements' ids, and that the ids are
   right after Undo, Redo and another tab's edits. Random steps in two tabs are compared with a plain model.
+- That a link's sketch outlasts a crash, and a save that was made without knowing of it.
+  site/test/crash.py kills a real browser.
 - That a click does the same with or without Enter first. Each control on the first screen is tried
   after a formula is typed, and some after a title or a name, or by a finger.
 - The examples, Undo, links and the keys, with and without loops, and dragging the loop's marker.

@@ -7,7 +7,7 @@ import extra/undo
 import widgets/toasts
 import ./rules/notebook { Notebook, RequirementId }
 import ./rules/samples { samples }
-import ./rules/saved { SavedNotebook }
+import ./rules/saved { Receipt, SavedNotebook }
 import ./rules/sketch { Sketch }
 
 // Earlier versions of the page saved here.
@@ -34,6 +34,7 @@ pub var drafts = Map<RequirementId, Text>()
 pub live sketch = @notebook.sketches[@notebook.open]
 pub live sketch_id = @notebook.open_id()
 pub live requirement_ids = @notebook.open_requirements()
+pub live receipts = @slot.value.receipts
 
 // After any event, a reload would bring back the sketches as they are.
 tested claim @slot.has_failed or @slot.value.read()?.sketches == @notebook.sketches
@@ -85,6 +86,19 @@ pub fn open(index: Int) {
   save(@notebook)
 }
 
+// A link's sketch is added beside the others, so opening one never replaces anyone's work.
+pub fn receive(shared: Sketch, receipt: Receipt) {
+  open_or_add(shared)
+
+  // If this tab had missed a save, it gave that change up, and has now caught up.
+  if @sketch != shared { open_or_add(shared) }
+  @slot.change(saved => saved.receipts.push(receipt))
+}
+
+fn open_or_add(wanted: Sketch) {
+  if @notebook.sketches.find(wanted) is some(index) { open(index) } else { add(wanted) }
+}
+
 pub fn set_draft(id: RequirementId, text: Str) { @drafts[id] = text }
 
 pub fn drop_draft(id: RequirementId) { _ = @drafts.swap_remove(id) }
@@ -111,9 +125,10 @@ fn commit(take changed: Notebook, keeps_drafts: Bool = false) {
 fn save(take changed: Notebook, keeps_drafts: Bool = false) {
   known = [copy @slot.value.sketches, copy @starting_point.sketches]
   wanted = SavedNotebook.of(changed)
+  now = Clock.now()
   is_saved = @slot.change(saved => {
     if not known.has(saved.sketches) { return false }
-    saved = copy wanted
+    saved = SavedNotebook { ..wanted, receipts: saved.receipts.filter(it => now < it.expires) }
     true
   })
 

@@ -151,3 +151,12 @@ test "a link opens while storage is full, and is saved once there's room" {
   tab.click("Add signal")
   expect saved_titles(tab)[6..] == ["L"]
 }
+
+test "after a minute, a link leaves nothing in storage but its sketch" {
+  tab = open_tab(link_to_l)
+  expect (tab.stored(:unsent, "notebook") else "").contains("receipts")
+  wait(61s)
+  tab.click("Delete this sketch")
+  expect tab.count(role(:tab)) == 6
+  expect not (tab.stored(:unsent, "notebook") else panic("not saved")).contains("receipts")
+}

@@ -22,12 +22,17 @@ pub data SavedSketch {
   examples: List<SavedExample> = [],
 }
 
-pub data SavedNotebook { sketches: List<SavedSketch>, open: Int }
+// Says that a link has been opened. Later saves pass it on, whatever becomes of the link's sketch,
+// so one that lacks it was made without knowing of that sketch.
+pub data Receipt { id: Text, expires: Moment }
+
+pub data SavedNotebook { sketches: List<SavedSketch>, open: Int, receipts: List<Receipt> = [] }
 
 pub SavedTrace is Json
 pub SavedExample is Json
 pub SavedSketch is Json
-pub SavedNotebook is Json
+pub Receipt is Json
+pub SavedNotebook is Json { omits_defaults = true }
 
 pub fn SavedNotebook.read(self) -> Notebook? {
   sketches = @sketches.filter_map(sketch => sketch.read())
