@@ -118,3 +118,22 @@ test "each stretch at which both are undecided is named" {
   for field in ["Formula A", "Formula B"] { enter(tab, field, "grant and always eventually grant") }
   expect tab.texts(css(".compare p")) == [both_undecided("A and B", "ticks 5–6, ticks 16–17")]
 }
+
+test "the search finds a window that's one tick too long" {
+  set_time_limit(3m)
+  (operator, ticks, condition, verdicts) = each(
+    ("throughout", 10, "grant", "holds at 0, fails at 0"),
+    ("throughout", 30, "grant", "holds at 0, fails at 0"),
+    ("throughout", 62, "grant", "holds at 0, fails at 0"),
+    ("within", 40, "not grant", "fails at 0, holds at 0"),
+  )
+
+  tab = open_tab("/")
+  enter(tab, "Formula A", "always (request implies {operator} {ticks} {condition})")
+  enter(tab, "Formula B", "always (request implies {operator} {ticks + 1} {condition})")
+  tab.click("Find a trace that tells A and B apart")
+  expect tab.texts(css(".requirement .verdict")).join(", ") == verdicts
+  expect true_stretches(tab, "request") == "tick 0"
+  expect true_stretches(tab, "grant") == "ticks 0–{ticks}"
+  expect tab.is_visible("{ticks + 2} ticks") and loop_start(tab) == ticks + 1
+}
