@@ -92,3 +92,29 @@ test "a trace that's found has none of a known trace's splits" {
   trace = tell_apart(parse(burst), parse("{burst} and F[20,20] !a"), ["a", "b"], known: [known])
   expect trace.map(it => it.signals[0].picture()) == "##########..........#"
 }
+
+test "every window of up to 62 is told from the next, by one request on the shortest trace" {
+  set_time_limit(5m)
+  (operator, negation) = (each("throughout", "within"), each("", "not "))
+  ticks = each(0..=62)
+
+  // The two signals take turns among others, and the two requirements at being first.
+  names: [Text] = ["a", "b", "c"]
+  (p, q) = (names[ticks % 3], names[(ticks + 1 + ticks / 3 % 2) % 3])
+  pair = [ticks, ticks + 1].map(n => parse("always ({p} implies {operator} {n} {negation}{q})"))
+  trace = tell_apart(pair[ticks % 2], pair[1 - ticks % 2], names) else panic("nothing was found")
+
+  (strict, lax) = if operator == "within" { (pair[0], pair[1]) } else { (pair[1], pair[0]) }
+  expect (judge(strict, trace)[0], judge(lax, trace)[0]) == (Verdict.failed, Verdict.holds)
+
+  // The longer window has to see q change at its last tick, so no shorter trace will do.
+  expect trace.length == ticks + 2
+  for signal in trace.signals {
+    stretches = signal.stretches(trace.length).filter(it => it.value).map(it => it.span)
+    if signal.name == q {
+      expect stretches.size == 1
+    } else {
+      expect stretches == if signal.name == p { [Span.at(0)] } else { [] }
+    }
+  }
+}
