@@ -27,8 +27,9 @@ only been tried in Chromium.
   light up, and the side panel follows it down to the signals. By keyboard, press Enter or move the
   playhead on that track.
 - **Compare.** Word a requirement in two ways, and have the page search for a short trace that tells
-  them apart. It tries your own traces and random ones, both ending and repeating. If the two never
-  disagree on the board but are undecided somewhere, it names those ticks.
+  them apart. It tries your own traces and random ones, both ending and repeating, and some that are
+  made to fit each window. If the two never disagree on the board but are undecided somewhere, it
+  names those ticks.
 - **Keep examples.** Say which verdict you intend for each at tick 0, and every requirement is
   checked against them.
 
@@ -63,6 +64,12 @@ In a window of 1366 by 768, the Examples table shows every column whole, even wi
   that you edit, delete or undo doesn't come back.
 - A tab that's still running an earlier version of the page may be unable to save once a link has been
   opened in another, and says so. Reload it first.
+
+### What the search is sure to find
+
+Take `always (p implies throughout N q)`, or the same with `within`, where `p` is a signal, and `q` is
+another, with or without `not`. For each N up to 62, against N + 1, it finds a repeating trace of N + 2
+ticks on which one holds and the other fails. Beyond that, finding nothing is only a hint.
 
 ### Traces that repeat
 
@@ -214,8 +221,8 @@ It's also proved that:
 - That the side panel's words name only ticks on the ruler, which is tried on random repeating traces.
 - That the ruler and the signals stay in sight and in line, and never hide the focus.
 - That the Examples table fits a laptop's window, with room for a scroll bar.
-- The search for a trace that tells two requirements apart. It's random, and stops at 64 ticks, so
-  finding none proves nothing.
+- The search for a trace that tells two requirements apart. What it's sure to find is tried for every N.
+  The rest is mostly random, and stops at 64 ticks, so finding none proves nothing.
 - What the page draws. Page tests read back its tracks, highlights, reasons and scores, and some bars'
   places, classes and marks, and compare them with answers that were worked out by hand.
 - That green means holds, red means fails, and a highlight can be seen. site/test/colors.py reads

@@ -1,5 +1,5 @@
-// Looks for a trace on which two requirements get different verdicts. The search is random, so
-// finding nothing doesn't show that they mean the same.
+// Looks for a trace on which two requirements get different verdicts. The search is mostly random,
+// so finding nothing doesn't show that they mean the same.
 import random { Rng }
 import ./formula { Formula }
 import ./judge { judge }
@@ -46,11 +46,40 @@ pub fn tell_apart(first: Formula, second: Formula, names: [Text], known: [Trace]
     else => random_loop(edit rng, names)
   })
 
-  repeating = plainest(first, second, loops + known.flat_map(looped)) else return ending
+  families = [window_probes(first, second, names), loops + known.flat_map(looped)]
+  found = families.filter_map(traces => plainest(first, second, traces))
+  repeating = found.min_by(trace => trace.length) else return ending
 
   // A few rounds of the loop may show as much.
-  unrolled = plainest(first, second, ended(repeating))
+  unrolled = plainest(first, second, found.flat_map(ended))
   if is_decisive(first, second, unrolled) { unrolled } else { repeating }
+}
+
+// Random ticks seldom change just where a long window ends. So in each of these, one signal is true
+// at tick 0 alone, and all the others rise or fall for good at a window's last tick.
+fn window_probes(first: Formula, second: Formula, names: [Text]) -> List<Trace> {
+  var probes = List<Trace>()
+  for last in Set.of(window_ends(first) + window_ends(second)) {
+    if last >= max_ticks { continue }
+    for trigger in Set.of(first.signals() + second.signals()) {
+      for others in [Span.at(last), Span { from: 0, to: last }] {
+        var signals = names.map(name => Signal { name })
+        for edit signal in signals {
+          signal.paint(if signal.name == trigger { Span.at(0) } else { others }, true)
+        }
+
+        probes.push(Trace { length: last + 1, signals, loop_start: last })
+      }
+    }
+  }
+
+  probes
+}
+
+fn window_ends(formula: Formula) -> List<Int> {
+  var lasts = formula.operands().flat_map(window_ends)
+  if formula is :prefix(:within(window) | :throughout(window), _) { lasts.push(window.last) }
+  lasts
 }
 
 fn plainest(first: Formula, second: Formula, traces: [Trace]) -> Trace? {
