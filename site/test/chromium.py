@@ -11,6 +11,22 @@ import sys
 import threading
 import time
 
+READ_PIXELS = """async (png, points) => {
+  const bytes = Uint8Array.from(atob(png), letter => letter.charCodeAt(0))
+  const picture = await createImageBitmap(new Blob([bytes]))
+  const pen = new OffscreenCanvas(picture.width, picture.height).getContext("2d")
+  pen.drawImage(picture, 0, 0)
+  return points.map(([x, y]) => [...pen.getImageData(x, y, 1, 1).data.slice(0, 3)])
+}"""
+
+FIND_BOXES = """selector =>
+  [...document.querySelectorAll(selector)].map(it => it.getBoundingClientRect().toJSON())"""
+
+SETTLE = """async () => {
+  for (const _ of [1, 2]) await new Promise(requestAnimationFrame)
+  await Promise.allSettled(document.getAnimations().map(it => it.finished))
+}"""
+
 
 class Tab:
     """A tab of a Chromium that speaks the DevTools protocol on its standard input and output."""
@@ -46,6 +62,12 @@ class Tab:
         self.send("Page.navigate", url=address)
         while not self.call("() => document.querySelector('.board') !== null"):
             time.sleep(0.1)
+
+    def picture(self, media):
+        features = [{"name": name, "value": value} for name, value in media.items()]
+        self.send("Emulation.setEmulatedMedia", features=features)
+        self.call(SETTLE)
+        return self.send("Page.captureScreenshot")["data"]
 
 
 @contextlib.contextmanager

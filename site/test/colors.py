@@ -10,7 +10,7 @@ import signal
 import sys
 import tempfile
 
-from chromium import open_tab, serve
+from chromium import FIND_BOXES, READ_PIXELS, open_tab, serve
 
 # A pixel is g for green, r for red, y for a highlight's yellow, b for blue, or a dot if it's gray.
 HUES = [("r", 0, 20), ("y", 35, 65), ("g", 90, 170), ("b", 200, 260), ("r", 340, 360)]
@@ -53,22 +53,6 @@ SCREENS = [
     ("[role=tab]:nth-child(2)", BRACKETS),
 ]
 
-READ_PIXELS = """async (png, points) => {
-  const bytes = Uint8Array.from(atob(png), letter => letter.charCodeAt(0))
-  const picture = await createImageBitmap(new Blob([bytes]))
-  const pen = new OffscreenCanvas(picture.width, picture.height).getContext("2d")
-  pen.drawImage(picture, 0, 0)
-  return points.map(([x, y]) => [...pen.getImageData(x, y, 1, 1).data.slice(0, 3)])
-}"""
-
-FIND_BOXES = """selector =>
-  [...document.querySelectorAll(selector)].map(it => it.getBoundingClientRect().toJSON())"""
-
-SETTLE = """async () => {
-  for (const _ of [1, 2]) await new Promise(requestAnimationFrame)
-  await Promise.allSettled(document.getAnimations().map(it => it.finished))
-}"""
-
 
 def tick_x(box, tick):
     return box["x"] + (tick + 0.2) * box["width"] / 24
@@ -82,9 +66,7 @@ def color_letter(pixel):
 
 
 def mistakes_on_screen(tab, scheme, cases):
-    tab.send("Emulation.setEmulatedMedia", features=[{"name": "prefers-color-scheme", "value": scheme}])
-    tab.call(SETTLE)
-    picture = tab.send("Page.captureScreenshot")["data"]
+    picture = tab.picture({"prefers-color-scheme": scheme})
     for selector, spots, wanted in cases:
         points = [point for box in tab.call(FIND_BOXES, selector) for point in SPOTS[spots](box)]
         seen = "".join(map(color_letter, tab.call(READ_PIXELS, picture, points)))
