@@ -16,6 +16,30 @@ FIRST_SCREEN = [
     ("[data-signal=grant] .lane", "shape", ".....##.........##......"),
 ]
 
+# The same for every track, from the elements that the page tests check.
+DESCRIBE_TRACKS = """() => [...document.querySelectorAll(".track:is(.signal, .part)")].flatMap(track => {
+  const lane = track.querySelector(".lane"), {signal, part} = track.dataset
+  const selector = signal ? `[data-signal=${signal}] .lane` : `[data-part=${part}] .lane`
+  const spell = (bars, letter) => {
+    const ticks = Array(Number(lane.ariaValueMax) + 1).fill(".")
+    for (const bar of lane.querySelectorAll(bars)) {
+      ticks.fill(letter(bar), ...["--from", "--to"].map(it => bar.style.getPropertyValue(it)))
+    }
+    return ticks.join("")
+  }
+
+  return [
+    [selector, "highlights", spell(".highlight", _ => "#")],
+    track.matches(".signal, .leaf")
+      ? [selector, "shape", spell(".high, .holds", _ => "#")]
+      : [selector, "verdicts", spell(".run", bar => bar.dataset.mark)],
+  ]
+})"""
+
+# These lead to each sample in turn, two of them with B explained.
+BUTTONS = ["[role=tab]:nth-child(1)", "[aria-label='Explain B']"]
+BUTTONS += [f"[role=tab]:nth-child({place})" for place in range(2, 7)] + ["[aria-label='Explain B']"]
+
 MEASURE = """selector => {
   const lane = document.querySelector(selector)
   const box = it => it.getBoundingClientRect().toJSON()
@@ -78,6 +102,9 @@ def main():
         tab.send("Emulation.setDeviceMetricsOverride", **size)
         tab.visit(serve(os.environ["SITE"]))
         mistakes = list(mistakes_on_screen(tab, "The first screen", FIRST_SCREEN))
+        for button in BUTTONS:
+            tab.call("selector => document.querySelector(selector).click()", button)
+            mistakes += mistakes_on_screen(tab, f"After {button}", tab.call(DESCRIBE_TRACKS))
 
     if mistakes:
         sys.exit("\n".join(mistakes))
