@@ -55,6 +55,10 @@ the window's height. A track or a field that gets the keyboard's focus is never 
 
 In a window of 1366 by 768, the Examples table shows every column whole, even with four requirements.
 
+With the system's forced colors on, a bar that holds is hollow, one that fails is solid, and one that's
+undecided is dashed. Each keeps its mark. Highlighted ticks are tinted and edged in the system's
+highlight color, behind the signal's line.
+
 ### Links
 
 - A link's sketch is added after your own and opened. If you have it already, yours is opened.
@@ -228,6 +232,8 @@ It's also proved that:
 - That green means holds, red means fails, and a highlight can be seen. site/test/colors.py reads
   the pixels of three screens in Chromium, light and dark, at a laptop's width. It looks at fills, and
   not at the color of text.
+- That each tick's verdict, highlight and signal can be seen in forced colors. site/test/forced_colors.py
+  reads every track of the six samples, in Chromium's own light and dark themes.
 
 At run time, saved text and links are checked as they're read, and refused whole if any part is wrong.
 Saved text that's refused is left in the browser's storage, and the page says so.

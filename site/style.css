@@ -4,6 +4,7 @@
 @import "./styles/panels.css";
 @import "./styles/picker.css";
 @import "./styles/phone.css";
+@import "./styles/forced_colors.css";
 
 @palette { color: #3b4fc4; gray: warm }
 
