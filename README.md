@@ -127,6 +127,21 @@ ticks on which one holds and the other fails. Beyond that, finding nothing is on
   then counts as new, and loses its text rather than show the other's. A tab that takes in several
   edits at once may also lose track of a requirement, or take one with the same formula for it.
 
+## Limits
+
+- **Undo keeps 200 steps.** Anything older can't be brought back.
+- **A tab that met full storage may never save again,** even once there's room, if another tab has saved
+  meanwhile. It says that your changes couldn't be saved, and a reload would lose them. To rescue them,
+  keep that tab open and make room, as by deleting sketches in another tab. Then, for each sketch that
+  you changed, press Copy link and open the link in a new tab, where it's added beside the saved one.
+  A link leaves out unfinished formulas, so copy those by hand.
+- **A tab can save over another's edit** if both save at the same instant.
+- **A difference with undecided doesn't show that two requirements differ in meaning.**
+  `ends within 3 grant` and `grant and throughout 1..4 not grant` agree on every endless run, yet the
+  search says that they disagree, on a trace where one is undecided and the other fails. Only one
+  holding where the other fails shows a real difference.
+- **A printout without backgrounds is blank under the playhead.** Print with backgrounds on.
+
 ## Rules that the brief left open
 
 - **Undecided is worked out part by part,** in Kleene's three-valued logic, so that each track follows
@@ -143,8 +158,6 @@ ticks on which one holds and the other fails. Beyond that, finding nothing is on
   both signals, though `b` is enough.
 - Undo is enough to protect a drawing, though it ends at a reload. The page doesn't ask before an
   example or a search replaces the board's trace, or before a signal is removed from every example.
-- A tab can still save over another's edit in two ways: if both save at the same instant, or once full
-  storage has room again.
 - A paraphrase puts brackets round what `not` or `ends` covers, unless that's a bare signal. It also puts
   them round an `and`, `or`, `iff` or `until` that's directly under `next`, `always`, `eventually`,
   `within` or `throughout`.
@@ -214,7 +227,7 @@ It's also proved that:
 - That the sketches are saved as they are, unless storage is full. This is checked after each event of
   every page test (pad.stet).
 - That leaving the page or opening a link saves each text field, and that a tab doesn't save over
-  sketches that it hasn't seen, apart from the two ways above.
+  sketches that it hasn't seen, unless both save at the same instant.
 - That unfinished text, folds and the explanation follow their requirements' ids, and that the ids are
   right after Undo, Redo and another tab's edits. Random steps in two tabs are compared with a plain model.
 - That a link's sketch outlasts a crash, and a save that was made without knowing of it.
