@@ -232,8 +232,9 @@ It's also proved that:
   right after Undo, Redo and another tab's edits. Random steps in two tabs are compared with a plain model.
 - That a link's sketch outlasts a crash, and a save that was made without knowing of it.
   site/test/crash.py kills a real browser.
-- That a click does the same with or without Enter first. Each control on the first screen is tried
-  after a formula is typed, and some after a title or a name, or by a finger.
+- That a click does the same with or without Enter first. Each control on the first screen that has a
+  label of its own, and outlasts the edit, is tried after a formula is typed. Some are tried after a
+  title or a name, or by a finger.
 - The examples, Undo, links and the keys, with and without loops, and dragging the loop's marker.
 - That the side panel's words name only ticks on the ruler, which is tried on random repeating traces.
 - That the ruler and the signals stay in sight and in line, and never hide the focus.
