@@ -1,5 +1,5 @@
 import test_tabs { css, open_tab, role }
-import ./reading { enter, loop_start, repeat_from, true_stretches }
+import ./reading { enter, laptop, loop_start, repeat_from, true_stretches }
 
 with test_tabs
 
@@ -18,6 +18,25 @@ test "a trace that tells two requirements apart is put on the board, until it's 
   expect tab.texts(css(".requirement .verdict")) == ["fails at 0", "holds at 0"]
   tab.click("Undo")
   expect true_stretches(tab, "grant") == "ticks 5–6, ticks 16–17" and loop_start(tab) is none
+}
+
+test "a second search says that it found nothing plainer, and adds no step to Undo" {
+  tab = laptop()
+  for _ in 0..2 { tab.click("Find a trace that tells A and B apart") }
+  expect tab.is_visible("This is the plainest trace that was found.") and tab.is_visible("7 ticks")
+  tab.click("Undo")
+  expect tab.is_visible("24 ticks") and tab.is_disabled("Undo")
+}
+
+test "a difference with undecided is put on the board if there's no better" {
+  tab = laptop()
+  enter(tab, "Formula A", "ends within 3 grant")
+  enter(tab, "Formula B", "grant and throughout 1..4 not grant")
+  tab.click("Find a trace that tells A and B apart")
+  expect tab.is_visible("A and B disagree on this trace. Undo brings yours back.")
+  expect tab.is_visible("1 tick") and loop_start(tab) is none
+  expect tab.texts(css(".stretch")) == ["false at tick 0", "false at tick 0"]
+  expect tab.texts(css(".requirement .verdict")) == ["undecided at 0", "fails at 0"]
 }
 
 test "a trace that ends is found if there is one, even if the board's repeats" {

@@ -1,7 +1,7 @@
 // The condition `ends`, on the page.
 import codec
 import test_tabs { BrowserTab, css, open_tab, role }
-import ./reading { click_at, drag, enter, highlights, repeat_from, track, true_stretches }
+import ./reading { click_at, drag, enter, highlights, laptop, repeat_from, track, true_stretches }
 
 with test_tabs
 
@@ -51,6 +51,22 @@ test "a deadline can count from the end of a request" {
   repeat_from(tab, 12)
   expect track(tab, "A0") == "holds at ticks 0–15"
   expect track(tab, "B0") == "fails at ticks 0–6, holds at ticks 7–15"
+}
+
+test "a missed deadline is followed down to both ticks that end its request" {
+  tab = laptop()
+  tab.click(role(:tab, "Until"))
+  enter(tab, "Formula A", "always (ends request implies within 3 grant)")
+  expect (highlights(tab, "request"), highlights(tab, "grant")) == ("ticks 3–4", "ticks 3–6")
+  expect tab.texts(css(".why button")) == [
+    "always ((ends request) implies within 3 grant) fails at tick 0",
+    "(ends request) implies within 3 grant fails at tick 3",
+    "ends request holds at tick 3",
+    "request is true at tick 3",
+    "request is false at tick 4",
+    "within 3 grant fails at tick 3",
+    "grant is false at ticks 3–6",
+  ]
 }
 
 test "ends covers as little as next does, and is unfinished alone" {

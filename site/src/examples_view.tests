@@ -1,5 +1,7 @@
 import test_tabs { css, open_tab }
-import ./reading { enter, loop_start, repeat_from, track, true_stretches }
+import ./reading { enter, laptop, loop_start, repeat_from, track, true_stretches }
+import ./rules/samples { blank }
+import ./rules/saved { to_fragment }
 
 with test_tabs
 
@@ -27,6 +29,26 @@ test "a trace is kept once, and can be put back on the board" {
   expect true_stretches(tab, "grant") == "tick 8" and tab.is_visible("12 ticks")
   tab.click("Open Mine")
   expect true_stretches(tab, "grant") == "ticks 5–6, ticks 16–17"
+}
+
+test "a sketch keeps up to 30 examples, and a new one gets a name that's free" {
+  set_time_limit(3m)
+  var sketch = blank()
+  sketch.examples = List.filled_by(29, index => Example {
+    name: "E{index}",
+    trace: sketch.trace.with_length(30 + index),
+    intended: :undecided,
+  })
+
+  tab = laptop()
+  tab.visit("/#{to_fragment(sketch)}")
+  tab.click("Keep this trace")
+  expect tab.value("Name of example 30") == "Example 30" and tab.is_disabled("This trace is kept")
+  tab.press_in("Draw grant", "space")
+  expect tab.is_disabled("A sketch keeps up to 30")
+  tab.click("Delete E0")
+  tab.click("Keep this trace")
+  expect tab.value("Name of example 30") == "Example 31"
 }
 
 test "an example's thumbnail shows its own stretches" {

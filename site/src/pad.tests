@@ -1,5 +1,5 @@
 import test_tabs { BrowserTab, css, open_blank_tab, open_tab, role }
-import ./reading { enter, text_fields }
+import ./reading { enter, laptop, text_fields, true_stretches }
 
 with test_tabs
 
@@ -12,6 +12,21 @@ test "edits, examples, an undo and the open sketch all outlast a reload" {
   tab.click("Undo")
   tab.reload()
   expect tab.value("Formula A") == "next grant" and tab.is_visible("Open Example 3")
+}
+
+test "Undo keeps 200 steps" {
+  set_time_limit(5m)
+  tab = laptop()
+  tab.focus("Draw grant")
+  for _ in 0..201 { tab.press("space") }
+  expect true_stretches(tab, "grant") == "tick 0, ticks 5–6, ticks 16–17"
+  for _ in 0..199 { tab.press("ctrl+z") }
+  expect tab.is_enabled("Undo")
+  tab.press("ctrl+z")
+  expect tab.is_disabled("Undo")
+    and true_stretches(tab, "grant") == "tick 0, ticks 5–6, ticks 16–17"
+  tab.press("ctrl+shift+z")
+  expect true_stretches(tab, "grant") == "ticks 5–6, ticks 16–17"
 }
 
 test "two tabs share their edits, and neither can undo the other's" {

@@ -1,5 +1,11 @@
 // Helpers that read the board back, and work it with the pointer.
-import test_tabs { BrowserTab, css }
+import test_tabs { BrowserTab, css, open_tab }
+
+pub fn laptop(browser: Str = "tab") -> BrowserTab {
+  tab = open_tab("/", browser: browser)
+  tab.resize(1366, 768)
+  tab
+}
 
 // A part is named by its requirement's letter and its row, as in "A0".
 pub fn track(tab: BrowserTab, part: Str) -> Text {

@@ -1,5 +1,5 @@
 import test_tabs { css, open_tab, role }
-import ./reading { click_at, enter, true_stretches }
+import ./reading { click_at, enter, laptop, true_stretches }
 
 with test_tabs
 
@@ -31,6 +31,14 @@ test "a blank sketch is named and drawn on without touching the others" {
   expect true_stretches(tab, "grant") == "ticks 5–6, ticks 16–17"
   tab.click(role(:tab, "Arbiter"))
   expect true_stretches(tab, "grant") == "tick 3"
+}
+
+test "a blank title is refused, and the spaces round another are dropped" {
+  tab = laptop()
+  enter(tab, "Title", "   ")
+  expect tab.value("Title") == "Deadline" and tab.is_disabled("Undo")
+  enter(tab, "Title", "  Mine ")
+  expect tab.value("Title") == "Mine" and tab.texts(role(:tab))[0] == "Mine"
 }
 
 test "what's half typed stays with its own sketch" {

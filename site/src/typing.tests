@@ -1,17 +1,11 @@
 // Clicks that are made while a field still holds what was typed.
 import test_tabs { BrowserTab, css, open_tab, role, wait }
-import ./reading { true_stretches }
+import ./reading { drag, laptop, loop_start, track, true_stretches }
 
 with test_tabs
 
 const longer = "always (ends request implies within 3 grant)"
 const longer_track = "A: always ((ends request) implies within 3 grant)"
-
-fn laptop(browser: Str = "tab") -> BrowserTab {
-  tab = open_tab("/", browser: browser)
-  tab.resize(1366, 768)
-  tab
-}
 
 // The pointer stays where it was aimed, whatever the page does meanwhile.
 fn press_and_release(tab: BrowserTab, target: Str) {
@@ -50,6 +44,15 @@ test "one click uses a typed formula, and then searches with it" {
   press_and_release(tab, "Find a trace that tells A and B apart")
   expect tab.has_text(css(".toast"), "A and B agreed")
   expect true_stretches(tab, "grant") == "ticks 5–6, ticks 16–17"
+}
+
+test "one click uses a typed formula, and then copies a link that has it" {
+  tab = laptop()
+  tab.type("Formula A", "next grant")
+  press_and_release(tab, "Copy link")
+  friend =
+    open_tab("/#{(tab.copied() else "").cut('#').1 else panic("no link")}", browser: "friend")
+  expect friend.value("Formula A") == "next grant"
 }
 
 test "a press that's dragged away uses the formula, and does nothing else" {
@@ -124,6 +127,17 @@ test "a drag that begins while a signal's name is being typed isn't lost" {
   tab.type("Name of grant", "ack")
   press_and_release(tab, control)
   expect tab.is_visible("Draw ack") and tab.screen().contains(line)
+}
+
+test "a drag of the loop's marker uses a typed name first, and is its own step for Undo" {
+  tab = laptop()
+  tab.click("Repeat forever")
+  tab.type("Name of grant", "ack")
+  drag(tab, "Loop start", 23.5, 16.5)
+  expect tab.is_visible("Draw ack") and loop_start(tab) == 16
+  expect track(tab, "A0") == "fails at ticks 0–9, holds at ticks 10–23"
+  tab.click("Undo")
+  expect tab.is_visible("Draw ack") and loop_start(tab) == 23
 }
 
 test "a part's button or a step of the explanation is for the part that it named" {
