@@ -1,5 +1,6 @@
 // The field in which a requirement is typed. The line below it says how the text is being read.
 import router
+import ./drafts
 import ./pad
 import ./rules/formula { Formula }
 import ./rules/notation
@@ -35,7 +36,7 @@ fn is_lost_by_leaving(id: RequirementId, draft: Str) -> Bool {
 }
 
 task guard_drafts {
-  run while pad.drafts.any((id, draft) => is_lost_by_leaving(id, draft))
+  run while drafts.texts.any((id, draft) => is_lost_by_leaving(id, draft))
 
   await router.ask_before_leaving("A formula isn’t finished. Leave anyway?")
 }
@@ -48,7 +49,7 @@ task forget_focus {
 }
 
 pub view FormulaField(id: RequirementId, index: Int, formula: Formula) {
-  live draft: Text? = pad.drafts.get(id)
+  live draft: Text? = drafts.texts.get(id)
   live text = notation.write(formula)
   live reading = if @draft is some(draft) {
     read(draft, pad.sketch)
@@ -58,7 +59,7 @@ pub view FormulaField(id: RequirementId, index: Int, formula: Formula) {
 
   fn accept(typed: Formula) {
     pad.change(sketch => sketch.set_requirement(index, typed))
-    pad.drop_draft(id)
+    drafts.drop(id)
   }
 
   fn submit() {
@@ -73,14 +74,14 @@ pub view FormulaField(id: RequirementId, index: Int, formula: Formula) {
     autocapitalize="off"
     autocomplete="off"
     value={@draft else @text}
-    on.input={pad.set_draft(id, value)}
+    on.input={drafts.set(id, value)}
     on.focus={@focused = id}
     on.blur={
       @focused = none
       submit()
     }
     on.keydown.enter={submit()}
-    on.keydown.escape={pad.drop_draft(id)}
+    on.keydown.escape={drafts.drop(id)}
   />
   <p class="reading" id="reading-{index}" class.danger={@reading is not :ready(_)}>
     match @reading {

@@ -5,7 +5,8 @@ import router
 import storage
 import extra/undo
 import widgets/toasts
-import ./rules/notebook { Notebook, RequirementId }
+import ./drafts
+import ./rules/notebook { Notebook }
 import ./rules/samples { samples }
 import ./rules/saved { Receipt, SavedNotebook }
 import ./rules/sketch { Sketch }
@@ -27,9 +28,6 @@ live slot = storage.slot(
 
 pub var notebook = stored()
 pub var history = undo.History<Notebook>.new(max_steps: 200)
-
-// What's been typed for a requirement and not yet used. It's neither saved nor in the history.
-pub var drafts = Map<RequirementId, Text>()
 
 pub live sketch = @notebook.sketches[@notebook.open]
 pub live sketch_id = @notebook.open_id()
@@ -67,23 +65,30 @@ task guard_unsaved_work {
   await router.ask_before_leaving("Your changes couldn’t be saved. Leave anyway?")
 }
 
-// Edits the open sketch, as one step for Undo. A requirement that it changes loses its draft,
-// unless `keeps_drafts` is set.
-pub fn change(make_change: fn(edit Sketch), keeps_drafts: Bool = false) {
-  var changed = copy @sketch
-  make_change(edit changed)
-  commit(@notebook.with_edited(changed), keeps_drafts: keeps_drafts)
+// Edits the open sketch, as one step for Undo.
+pub fn change(make_change: fn(edit Sketch)) { _ = commit(edited(make_change)) }
+
+// Unlike any other edit, a rename leaves the drafts of the requirements that it changes.
+pub fn rename_signal(from: Str, to: Str) {
+  typed = copy drafts.texts
+  if commit(edited(sketch => sketch.rename_signal(from, to))) { drafts.put_back(typed) }
 }
 
-pub fn remove_requirement(index: Int) { commit(@notebook.without_requirement(index)) }
+fn edited(make_change: fn(edit Sketch)) -> Notebook {
+  var changed = copy @sketch
+  make_change(edit changed)
+  @notebook.with_edited(changed)
+}
 
-pub fn add(added: Sketch) { commit(@notebook.with_added(added)) }
+pub fn remove_requirement(index: Int) { _ = commit(@notebook.without_requirement(index)) }
 
-pub fn remove_open() { commit(@notebook.without_open()) }
+pub fn add(added: Sketch) { _ = commit(@notebook.with_added(added)) }
+
+pub fn remove_open() { _ = commit(@notebook.without_open()) }
 
 pub fn open(index: Int) {
   @notebook = @notebook.with_open(index)
-  save(@notebook)
+  _ = save(@notebook)
 }
 
 // A link's sketch is added beside the others, so opening one never replaces anyone's work.
@@ -99,10 +104,6 @@ fn open_or_add(wanted: Sketch) {
   if @notebook.sketches.find(wanted) is some(index) { open(index) } else { add(wanted) }
 }
 
-pub fn set_draft(id: RequirementId, text: Str) { @drafts[id] = text }
-
-pub fn drop_draft(id: RequirementId) { _ = @drafts.swap_remove(id) }
-
 pub fn step_back() {
   var restored = copy @notebook
   if @history.undo(edit restored) { restore(restored) }
@@ -113,16 +114,17 @@ pub fn step_forward() {
   if @history.redo(edit restored) { restore(restored) }
 }
 
-fn restore(restored: Notebook) { save(restored.open_at_change_from(@notebook)) }
+fn restore(restored: Notebook) { _ = save(restored.open_at_change_from(@notebook)) }
 
-fn commit(take changed: Notebook, keeps_drafts: Bool = false) {
-  if changed == @notebook { return }
+fn commit(take changed: Notebook) -> Bool {
+  if changed == @notebook { return true }
   @history.record(@notebook)
-  save(changed, keeps_drafts: keeps_drafts)
+  save(changed)
 }
 
-// A tab can miss another's saves. It then gives up its one change, rather than erase all of those.
-fn save(take changed: Notebook, keeps_drafts: Bool = false) {
+// A tab can miss another's saves. It then gives up its one change, rather than erase all of those,
+// and this returns false.
+fn save(take changed: Notebook) -> Bool {
   known = [copy @slot.value.sketches, copy @starting_point.sketches]
   wanted = SavedNotebook.of(changed)
   now = Clock.now()
@@ -133,19 +135,18 @@ fn save(take changed: Notebook, keeps_drafts: Bool = false) {
   })
 
   if is_saved {
-    show(changed, keeps_drafts: keeps_drafts)
+    show(changed)
   } else {
     toasts.show("Another tab had changed the sketches. Check your last edit.", kind: :warning)
   }
 
   catch_up()
+  is_saved
 }
 
-fn show(take changed: Notebook, keeps_drafts: Bool = false) {
-  before = replace(edit @notebook, changed)
-  @drafts.retain((id, _) => {
-    @notebook.formula(id) is some(formula) and (keeps_drafts or before.formula(id) == formula)
-  })
+fn show(take changed: Notebook) {
+  drafts.drop_outdated(@notebook, changed)
+  @notebook = changed
 }
 
 fn readable(text: Str) -> SavedNotebook? {

@@ -44,7 +44,7 @@ view SignalLabel(name: Str) {
     wanted = typed.trim()
     if wanted == name { return }
     if pad.sketch.objection_to_name(wanted) is some(objection) { return toasts.show(objection) }
-    pad.change(sketch => sketch.rename_signal(name, wanted), keeps_drafts: true)
+    pad.rename_signal(name, wanted)
   }
 
   fn remove() {
