@@ -7,6 +7,7 @@ import widgets/toasts
 import ./pad
 import ./rules/saved { Receipt, from_fragment, to_fragment }
 import ./rules/sketch { Sketch }
+import ./saving
 import ./typing
 
 // Where the page is on its site, which may be in any folder.
@@ -53,7 +54,7 @@ action take_in(shared: Sketch) {
   receipt = Receipt { id: page.uuid(), expires: Clock.now() + 1m }
   loop {
     pad.receive(shared, receipt)
-    await until not pad.receipts.has(receipt)
+    await until not saving.receipts.has(receipt)
     if Clock.now() >= receipt.expires { return }
     await typing.finish()
   }
