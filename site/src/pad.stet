@@ -4,7 +4,6 @@ import extra/undo
 import widgets/toasts
 import ./drafts
 import ./rules/notebook { Notebook }
-import ./rules/saved { Receipt }
 import ./rules/sketch { Sketch }
 import ./saving
 
@@ -48,22 +47,25 @@ pub fn add(added: Sketch) { _ = commit(@notebook.with_added(added)) }
 
 pub fn remove_open() { _ = commit(@notebook.without_open()) }
 
-pub fn open(index: Int) {
-  @notebook = @notebook.with_open(index)
-  _ = apply(@notebook)
-}
+pub fn open(index: Int) { _ = switch_to(index) }
 
 // A link's sketch is added beside the others, so opening one never replaces anyone's work.
-pub fn receive(shared: Sketch, receipt: Receipt) {
-  open_or_add(shared)
+pub fn open_or_add(wanted: Sketch) {
+  // A tab that gives up has caught up by then, so one more try will do.
+  for _ in 0..2 {
+    is_saved = match @notebook.sketches.find(wanted) {
+      some(index) => switch_to(index)
+      none => commit(@notebook.with_added(wanted))
+    }
 
-  // If this tab had missed a save, it gave that change up, and has now caught up.
-  if @sketch != shared { open_or_add(shared) }
-  saving.add_receipt(receipt)
+    if is_saved or @sketch == wanted { return }
+  }
 }
 
-fn open_or_add(wanted: Sketch) {
-  if @notebook.sketches.find(wanted) is some(index) { open(index) } else { add(wanted) }
+// This isn't a step for Undo, and the sketch stays open even if its save is given up.
+fn switch_to(index: Int) -> Bool {
+  @notebook = @notebook.with_open(index)
+  apply(@notebook)
 }
 
 pub fn step_back() {

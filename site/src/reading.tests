@@ -60,3 +60,11 @@ pub fn text_fields(tab: BrowserTab) -> List<Text> {
   expect found.size == tab.count(css(selector)) and found.has("Note")
   found
 }
+
+// A sketch called "L", with one signal, a.
+pub const link_to_l = "/#eyJ0aXRsZSI6ICJMIiwgInRyYWNlIjogeyJsZW5ndGgiOiAzLCAic2lnbmFscyI6IFtbImEiLCAiIyJdXX0sICJyZXF1aXJlbWVudHMiOiBbImEiXX0"
+
+pub fn copy_link_of(tab: BrowserTab) -> Text {
+  tab.click("Copy link")
+  "/#{(tab.copied() else "").cut('#').1 else panic("no link")}"
+}

@@ -4,6 +4,7 @@ import router
 import storage
 import widgets/toasts
 import ./pad
+import ./receipts
 import ./rules/notebook { Notebook }
 import ./rules/samples { samples }
 import ./rules/saved { Receipt, SavedNotebook }
@@ -23,7 +24,7 @@ live slot = storage.slot(
   on.outside_change: pad.catch_up(),
 )
 
-pub live receipts = @slot.value.receipts
+pub live saved_receipts = @slot.value.receipts
 
 // After any event, a reload would bring back the sketches as they are.
 tested claim @slot.has_failed or @slot.value.read()?.sketches == pad.notebook.sketches
@@ -57,7 +58,7 @@ pub fn save(changed: Notebook) -> Bool {
   now = Clock.now()
   @slot.change(saved => {
     if not replaceable.has(saved.sketches) { return false }
-    saved = SavedNotebook { ..wanted, receipts: saved.receipts.filter(it => now < it.expires) }
+    saved = SavedNotebook { ..wanted, receipts: receipts.passed_on(saved.receipts, now) }
     true
   })
 }

@@ -1,13 +1,11 @@
 // Passing a sketch to someone else in a link.
 import browser
 import icons { Icon }
-import page
 import router
 import widgets/toasts
 import ./pad
-import ./rules/saved { Receipt, from_fragment, to_fragment }
-import ./rules/sketch { Sketch }
-import ./saving
+import ./receipts
+import ./rules/saved { from_fragment, to_fragment }
 import ./typing
 
 // Where the page is on its site, which may be in any folder.
@@ -36,26 +34,11 @@ task open_link {
   match from_fragment(router.fragment()) {
     some(shared) => {
       await typing.finish()
-      take_in(shared)
+      receipts.take_in(shared)
     }
     none =>
       toasts.show("That link doesn’t hold a sketch. It may have been cut short.", kind: :error)
   }
 
   if Href.on_this_site(@own_address) is some(address) { router.replace(address) }
-}
-
-// After a crash, the last save comes back over whatever this page has saved in its first moment,
-// and nothing says whether that's still to come. So the sketch is taken in again if its receipt
-// goes.
-action take_in(shared: Sketch) {
-  overlap if running
-
-  receipt = Receipt { id: page.uuid(), expires: Clock.now() + 1m }
-  loop {
-    pad.receive(shared, receipt)
-    await until not saving.receipts.has(receipt)
-    if Clock.now() >= receipt.expires { return }
-    await typing.finish()
-  }
 }

@@ -1,6 +1,5 @@
-import test_tabs { BrowserTab, css, open_tab, role, wait }
-import ./reading { enter, text_fields }
-import ./rules/samples { samples }
+import test_tabs { BrowserTab, css, open_tab, role }
+import ./reading { copy_link_of, enter, link_to_l, text_fields }
 
 with test_tabs
 
@@ -33,9 +32,6 @@ test "opening a link leaves the page at its own address, so a reload and the nex
   expect friend.address() == home and friend.copied() == link
 }
 
-// A sketch called "L", with one signal, a.
-const link_to_l = "/#eyJ0aXRsZSI6ICJMIiwgInRyYWNlIjogeyJsZW5ndGgiOiAzLCAic2lnbmFscyI6IFtbImEiLCAiIyJdXX0sICJyZXF1aXJlbWVudHMiOiBbImEiXX0"
-
 test "a note that's being typed when a link opens goes to its own sketch" {
   tab = open_tab("/")
   tab.type("Note", "My own words")
@@ -54,11 +50,6 @@ test "a signal's name that's being typed when a link opens renames just that sig
   expect tab.value(css(".signal input")) == "a"
   tab.click(role(:tab, "Deadline"))
   expect tab.value("Formula A") == "always (request implies within 5 ack)"
-}
-
-fn copy_link_of(tab: BrowserTab) -> Text {
-  tab.click("Copy link")
-  "/#{(tab.copied() else "").cut('#').1 else panic("no link")}"
 }
 
 // All that's shown of the open sketch, and then of the first.
@@ -95,68 +86,4 @@ test "a formula that can't be used yet is still there after a link" {
   expect tab.value("Formula A") == "a"
   tab.click(role(:tab, "Deadline"))
   expect tab.value("Formula A") == "always ("
-}
-
-fn saved_titles(tab: BrowserTab) -> List<Text> {
-  tab.reload()
-  tab.texts(role(:tab))
-}
-
-// A crash's last save comes back like that, and so does one that another tab made at the same time.
-test "a link's sketch outlasts a save that was made without knowing of it, whenever that comes" {
-  set_time_limit(3m)
-  (was_heard_late, delay) = each((false, 0s), (true, 0s), (true, 200ms), (true, 30s))
-  author = open_tab("/", browser: "author")
-  if each(false, true) {
-    author.visit(link_to_l)
-    author.click(role(:tab, "Deadline"))
-  }
-
-  enter(author, "Title", "Mine")
-  theirs = author.stored(:unsent, "notebook")
-
-  tab = open_tab("/")
-  if not was_heard_late { tab.store(:unsent, "notebook", theirs, is_heard: false) }
-  tab.visit(link_to_l)
-  wait(delay)
-  if was_heard_late { tab.store(:unsent, "notebook", theirs) }
-  expect tab.value("Title") == "L"
-  expect saved_titles(tab) == ["Mine"] + samples()[1..].map(sample => sample.title) + ["L"]
-}
-
-test "a link's sketch isn't brought back once it's been changed or removed on purpose" {
-  set_time_limit(3m)
-  (other, tab) = (open_tab("/"), open_tab(link_to_l))
-  editor = each(tab, other)
-  editor.click(role(:tab, "L"))
-  is_renamed = each(false, true)
-  if is_renamed { enter(editor, "Title", "M") } else { editor.click("Delete this sketch") }
-  other.click("Add signal")
-  wanted = samples().map(sample => sample.title) + if is_renamed { ["M"] } else { [] }
-  expect tab.texts(role(:tab)) == wanted and saved_titles(other) == wanted
-}
-
-test "Undo takes a link's sketch away again" {
-  tab = open_tab(link_to_l)
-  tab.click("Undo")
-  expect tab.count(role(:tab)) == 6 and saved_titles(tab).size == 6
-}
-
-test "a link opens while storage is full, and is saved once there's room" {
-  tab = open_tab("/")
-  tab.set_storage_full(true)
-  tab.visit(link_to_l)
-  expect tab.value("Title") == "L"
-  tab.set_storage_full(false)
-  tab.click("Add signal")
-  expect saved_titles(tab)[6..] == ["L"]
-}
-
-test "after a minute, a link leaves nothing in storage but its sketch" {
-  tab = open_tab(link_to_l)
-  expect (tab.stored(:unsent, "notebook") else "").contains("receipts")
-  wait(61s)
-  tab.click("Delete this sketch")
-  expect tab.count(role(:tab)) == 6
-  expect not (tab.stored(:unsent, "notebook") else panic("not saved")).contains("receipts")
 }

@@ -22,8 +22,7 @@ pub data SavedSketch {
   examples: List<SavedExample> = [],
 }
 
-// Says that a link has been opened. Later saves pass it on, whatever becomes of the link's sketch,
-// so one that lacks it was made without knowing of that sketch.
+// Says that a link has been opened. site/src/receipts.stet has what it's for.
 pub data Receipt { id: Text, expires: Moment }
 
 pub data SavedNotebook { sketches: List<SavedSketch>, open: Int, receipts: List<Receipt> = [] }
