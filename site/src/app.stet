@@ -13,7 +13,6 @@ import ./pad
 import ./sharing { ShareButton }
 import ./sketch_tabs { About, SketchTabs }
 import ./toolbar { Toolbar }
-import ./typing
 import ./why_view { Why }
 
 // The released page works from any folder of a site.

@@ -4,6 +4,7 @@ import ./drawing
 import ./lane { Bar, position }
 import ./rules/signal { Span }
 import ./strips { bring_into_sight }
+import ./typing { Timing }
 
 pub view LoopLane(start: Int) {
   live last = drawing.trace.length - 1
@@ -35,6 +36,7 @@ pub view LoopLane(start: Int) {
     aria-valuemax={@last}
     aria-valuenow={start}
     aria-valuetext="Repeats from tick {start}"
+    data-leaves-field={Timing.before_drawing.name}
     on.keydown={press_key(event)}
     on.pointerdown={if event.button == 0 { drawing.press_loop(event.id, position(event)) }}
     on.pointermove={drawing.move_to(event.id, position(event))}

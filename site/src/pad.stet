@@ -1,5 +1,4 @@
 // The sketches and their history. Each change is saved in the browser as it's made.
-import browser
 import extra/undo
 import widgets/toasts
 import ./drafts
@@ -13,18 +12,6 @@ pub var history = undo.History<Notebook>.new(max_steps: 200)
 pub live sketch = @notebook.sketches[@notebook.open]
 pub live sketch_id = @notebook.open_id()
 pub live requirement_ids = @notebook.open_requirements()
-
-// A field only hands over its text when the focus leaves it. A page is hidden as it's closed or
-// reloaded, and on a phone that may be the only warning.
-task save_typing_when_hidden {
-  loop {
-    await Window.wait_for(["visibilitychange", "pagehide"])
-    if document.query_selector("input:focus, textarea:focus") is some(field) {
-      field.blur()
-      field.focus(prevent_scroll: true)
-    }
-  }
-}
 
 // Edits the open sketch, as one step for Undo.
 pub fn change(make_change: fn(edit Sketch)) { _ = commit(edited(make_change)) }

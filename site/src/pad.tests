@@ -1,5 +1,5 @@
 import test_tabs { BrowserTab, css, open_tab, role }
-import ./reading { enter, laptop, text_fields, true_stretches }
+import ./reading { enter, laptop, true_stretches }
 
 with test_tabs
 
@@ -29,33 +29,6 @@ test "two tabs share their edits, and neither can undo the other's" {
   first.click(role(:tab, "Until"))
   second.click(role(:tab, "Deadline"))
   expect (first.value("Formula A"), second.value("Formula A")) == ("request", "grant")
-}
-
-test "a note that's still being typed outlasts a reload" {
-  tab = open_tab("/")
-  tab.type("Note", "Every request is answered in time")
-  tab.reload()
-  expect tab.value("Note") == "Every request is answered in time"
-}
-
-test "what's being typed in any text field is saved when the page is left or hidden" {
-  set_time_limit(3m)
-  is_hidden = each(false, true)
-  (tab, reader) = (open_tab("/"), open_tab("/"))
-
-  // From the bottom up, so that the formulas are typed before their signals are renamed.
-  for i, field in reverse text_fields(tab) {
-    typed = if field.starts_with("Formula") { "within {i} grant" } else { "mine{i}" }
-    tab.type(field, typed)
-    if is_hidden { tab.hide() } else { tab.reload() }
-    expect reader.screen().contains(": \"{typed}\">")
-    if is_hidden {
-      tab.show()
-      expect tab.value(css(":focus")) == typed
-    }
-  }
-
-  expect tab.browser_messages().is_empty()
 }
 
 test "a tab stays on its sketch when another tab deletes an earlier one" {

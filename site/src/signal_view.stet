@@ -7,6 +7,7 @@ import ./lane { Bar, Beyond, Highlights, Lane, position }
 import ./pad
 import ./playhead
 import ./rules/signal { Signal }
+import ./typing { Timing }
 
 pub view SignalRow(row: Int, signal: Signal) {
   live evidence = playhead.evidence.on_signal(playhead.parts, signal.name)
@@ -16,6 +17,7 @@ pub view SignalRow(row: Int, signal: Signal) {
     <Lane
       label="Draw {signal.name}"
       reading="{signal.values[playhead.tick]}"
+      data-leaves-field={Timing.before_drawing.name}
       on.pointerdown={if event.button == 0 { drawing.press(event.id, row, position(event)) }}
       on.pointermove={drawing.move_to(event.id, position(event))}
       on.pointerup={drawing.release(event.id)}

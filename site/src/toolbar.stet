@@ -5,6 +5,7 @@ import ./keys
 import ./pad
 import ./rules/signal { max_ticks }
 import ./rules/trace { max_signals }
+import ./typing { Timing }
 
 pub view Toolbar() {
   <div class="tools">
@@ -28,6 +29,7 @@ pub view Toolbar() {
         min="1"
         max={max_ticks}
         value={drawing.trace.length}
+        data-leaves-field={Timing.before_sliding.name}
         on.input={drawing.try_length(value)}
         on.change={drawing.finish()}
         // A slider that's dragged back to where it began reports no change.

@@ -1,6 +1,6 @@
-// Clicks that are made while a field still holds what was typed.
+// Clicking, dragging and leaving the page while a field still holds what was typed.
 import test_tabs { BrowserTab, css, open_tab, role, wait }
-import ./reading { drag, laptop, loop_start, track, true_stretches }
+import ./reading { drag, laptop, loop_start, text_fields, track, true_stretches }
 
 with test_tabs
 
@@ -152,6 +152,15 @@ test "a part's button or a step of the explanation is for the part that it named
   }
 }
 
+test "a step of the explanation uses a typed formula, even if its own click removes it" {
+  tab = laptop()
+  reading.enter(tab, "Formula A", "ends grant")
+  reading.click_at(tab, "A: ends grant", 6.5)
+  tab.type("Formula B", "next grant")
+  press_and_release(tab, css(".why li:last-child strong"))
+  expect tab.is_visible("B: next grant") and tab.is_visible("Why this part of A is false at tick 7")
+}
+
 test "a tap that draws does nothing else, though the page scrolls under the finger" {
   tab = laptop()
   reading.enter(tab, "Formula A", "X ".repeat(20) + "grant")
@@ -160,4 +169,31 @@ test "a tap that draws does nothing else, though the page scrolls under the fing
   tab.tap("Draw request")
   expect tab.count(css("[data-part^=A]")) == 1
   expect true_stretches(tab, "request") == "tick 2, tick 9, tick 12, tick 21"
+}
+
+test "a note that's still being typed outlasts a reload" {
+  tab = open_tab("/")
+  tab.type("Note", "Every request is answered in time")
+  tab.reload()
+  expect tab.value("Note") == "Every request is answered in time"
+}
+
+test "what's being typed in any text field is saved when the page is left or hidden" {
+  set_time_limit(3m)
+  is_hidden = each(false, true)
+  (tab, reader) = (open_tab("/"), open_tab("/"))
+
+  // From the bottom up, so that the formulas are typed before their signals are renamed.
+  for i, field in reverse text_fields(tab) {
+    typed = if field.starts_with("Formula") { "within {i} grant" } else { "mine{i}" }
+    tab.type(field, typed)
+    if is_hidden { tab.hide() } else { tab.reload() }
+    expect reader.screen().contains(": \"{typed}\">")
+    if is_hidden {
+      tab.show()
+      expect tab.value(css(":focus")) == typed
+    }
+  }
+
+  expect tab.browser_messages().is_empty()
 }

@@ -3,6 +3,7 @@ import ./playhead
 import ./rules/notation
 import ./rules/reasons { explain }
 import ./rules/sketch { letter }
+import ./typing { Timing }
 
 pub view Why() {
   live steps = explain(playhead.parts, playhead.row, playhead.tick)
@@ -18,6 +19,7 @@ pub view Why() {
         <li class={step.verdict.name} data-mark={step.verdict.mark}>
           <button
             class="plain"
+            data-leaves-field={Timing.after_click.name}
             on.click={
               playhead.select(playhead.requirement, part.path)
               playhead.move_to(step.ticks[0])
