@@ -4,7 +4,8 @@ import widgets/toasts
 import ./examples_view { put_on_board }
 import ./pad
 import ./playhead
-import ./rules/contrast { attempts, disagreements, tell_apart, undecided_spans }
+import ./rules/comparison { disagreements, undecided_spans }
+import ./rules/search { attempts, tell_apart }
 import ./rules/signal { Span, max_ticks }
 import ./rules/sketch { letter }
 

@@ -1,4 +1,4 @@
-import ./helpers { random_formula, random_repeating_trace, repeating, trace_of }
+import ./helpers { random_formula, repeating, trace_of }
 import ./parser { parse }
 
 fn found(first: Str, second: Str) -> Text {
@@ -45,14 +45,6 @@ test "a known trace is tried with and without a loop, whichever it has" {
       is some(trace)
     and trace.loop_start == 0
     and trace.length == 20
-}
-
-test "moving a tick of a repeating trace to tick 0 keeps its verdict" (seed: u64) {
-  var rng = random.new(seed)
-  (formula, trace) = (random_formula(edit rng, 4), random_repeating_trace(edit rng))
-  for tick, verdict in judge(formula, trace) {
-    expect judge(formula, starting_at(trace, tick))[0] == verdict
-  }
 }
 
 test "a trace that's found does tell the two apart" {

@@ -3,8 +3,8 @@
 import random { Rng }
 import ./formula { Formula }
 import ./judge { judge }
-import ./parts { marked_spans }
-import ./signal { Signal, Span, covers, max_ticks }
+import ./rearranging { starting_at, without_tick }
+import ./signal { Signal, Span, max_ticks }
 import ./trace { Trace }
 import ./verdict { Verdict }
 
@@ -16,20 +16,6 @@ const percentages_true = [2, 10, 30, 50, 70, 90, 98]
 
 // Most differences show on a short loop, but a long deadline needs a long one.
 const longest_repeating = [4, 8, 24, max_ticks]
-
-pub fn disagreements(first: [Verdict], second: [Verdict]) -> List<Span> {
-  claim every tick: Int {
-    covers(result, tick) == (0 <= tick < first.size and first.get(tick) != second.get(tick))
-  }
-
-  marked_spans(List.filled_by(first.size, tick => first[tick] != second[tick]))
-}
-
-pub fn undecided_spans(track: [Verdict]) -> List<Span> {
-  claim every tick: Int { covers(result, tick) == (track.get(tick) == :undecided) }
-
-  marked_spans(track.map(verdict => verdict == :undecided))
-}
 
 // Returns a short, plain trace on which the verdicts differ at tick 0. Best is one holding and the
 // other failing on a trace that ends, then that on one that repeats, and last a difference with
@@ -143,37 +129,13 @@ fn random_sequel(edit rng: Rng, beginning: Trace) -> Trace {
 // fit.
 fn ended(trace: Trace) -> List<Trace> {
   if trace.loop_start is none { return [trace] }
-  unrolled = List.filled_by(max_ticks, time => Int(trace.timeline().tick_at(time)))
-  [Trace { ..trace, loop_start: none }, made_of(trace, unrolled, none)]
+  [Trace { ..trace, loop_start: none }, rearranging.unrolled(trace)]
 }
 
 // The same drawing repeated whole, with its last tick held, and with any loop of its own.
 fn looped(trace: Trace) -> List<Trace> {
   starts = [some(0), some(trace.length - 1), trace.loop_start]
   starts.filter_map(start => Trace { ..trace, loop_start: try start })
-}
-
-// A start that's inside the loop turns the loop round, so the run goes on as it would have.
-fn starting_at(trace: Trace, start: Int) -> Trace {
-  ticks = trace.timeline().ticks_in(Span { from: start, to: start + trace.length })
-  made_of(trace, ticks, trace.loop_start.map(it => max(it - start, 0)))
-}
-
-fn without_tick(trace: Trace, tick: Int) -> Trace {
-  ticks = List.filled_by(trace.length - 1, at => if at < tick { Int(at) } else { at + 1 })
-  start = trace.loop_start.map(it => min(if it > tick { it - 1 } else { it }, ticks.size - 1))
-  made_of(trace, ticks, start)
-}
-
-// A trace that has the values of just these ticks, and no splits.
-fn made_of(trace: Trace, ticks: [Int], loop_start: Int?) -> Trace {
-  signals = trace.signals.map(signal => {
-    var made = Signal { name: signal.name }
-    for at, tick in ticks { made.values[at] = signal.values[tick] }
-    made
-  })
-
-  Trace { length: ticks.size, signals, loop_start }
 }
 
 // Shortens the trace and clears its ticks, for as long as it `still_works`.
