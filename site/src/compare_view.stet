@@ -4,8 +4,9 @@ import widgets/toasts
 import ./examples_view { put_on_board }
 import ./pad
 import ./playhead
+import ./rules/candidates { attempts }
 import ./rules/comparison { disagreements, undecided_spans }
-import ./rules/search { attempts, tell_apart }
+import ./rules/search { tell_apart }
 import ./rules/signal { Span, max_ticks }
 import ./rules/sketch { letter }
 

@@ -27,7 +27,7 @@ pub view Picker(index: Int, part: Part) {
 
   <menus.Popover class="plain operator" popup_label="Change {@head}" popup_class="picker">
     view label() { {@head} }
-    if choices.interval_of(part.formula) is some(interval) {
+    if part.formula.interval() is some(interval) {
       <IntervalFields
         interval={interval}
         on.change={put(choices.with_interval(part.formula, value))}

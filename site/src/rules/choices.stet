@@ -20,7 +20,7 @@ pub fn with_part(formula: Formula, path: [Int], take part: Formula) -> Formula {
 pub fn alternatives(part: Formula, names: [Text]) -> List<Formula> {
   match part {
     :signal(_) => names.map(name => Formula.signal(name))
-    :prefix(_, operand) => under_prefixes(operand, interval: interval_of(part) else usual_interval)
+    :prefix(_, operand) => under_prefixes(operand, interval: part.interval() else usual_interval)
     :infix(_, left, right) => Infix.all.map(operator => Formula.infix(operator, left, right))
   }
 }
@@ -44,10 +44,6 @@ pub fn joinings(part: Formula, names: [Text]) -> List<Formula> {
   used = part.signals()
   other = Formula.signal(names.first_where(name => not used.has(name)) else used[0])
   Infix.all.map(operator => Formula.infix(operator, part, other))
-}
-
-pub fn interval_of(part: Formula) -> Interval? {
-  if part is :prefix(:within(interval) | :throughout(interval), _) { interval } else { none }
 }
 
 pub fn with_interval(part: Formula, interval: Interval) -> Formula {

@@ -32,7 +32,7 @@ test "another operator keeps the operands in order, and the interval" {
 test "moving one end of an interval keeps the operator and the other end" {
   word = each("within", "throughout")
   part = parse("{word} 2..6 a")
-  interval = interval_of(part) else panic("it has an interval")
+  interval = part.interval() else panic("it has an interval")
   expect with_interval(part, with_first(interval, 3)) == parse("{word} 3..6 a")
   expect with_interval(part, with_last(interval, 3)) == parse("{word} 2..3 a")
 }

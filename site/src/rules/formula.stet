@@ -30,6 +30,11 @@ pub fn Formula.operands(self) -> List<Formula> {
   }
 }
 
+// The interval of its outermost operator, if that has one.
+pub fn Formula.interval(self) -> Interval? {
+  if self is :prefix(:within(interval) | :throughout(interval), _) { interval } else { none }
+}
+
 pub fn Formula.part_count(self) -> Int { 1 + @operands().sum(operand => operand.part_count()) }
 
 // The signals that it reads, in order, with repeats.
