@@ -7,8 +7,9 @@ import ./playhead
 import ./rules/candidates { attempts }
 import ./rules/comparison { disagreements, undecided_spans }
 import ./rules/search { tell_apart }
-import ./rules/signal { Span, max_ticks }
+import ./rules/signal { max_ticks }
 import ./rules/sketch { letter }
+import ./rules/span { Span }
 
 pub view Compare() {
   count = playhead.judged.size

@@ -2,7 +2,7 @@
 import ./drawing
 import ./playhead
 import ./rules/gesture { tick_at }
-import ./rules/signal { Span }
+import ./rules/span { Span }
 
 // How many ticks along its lane the pointer is.
 pub fn position(event: PointerEvent) -> F64 {

@@ -2,7 +2,7 @@
 import icons { Icon }
 import ./drawing
 import ./lane { Bar, position }
-import ./rules/signal { Span }
+import ./rules/span { Span }
 import ./strips { bring_into_sight }
 import ./typing { Timing }
 

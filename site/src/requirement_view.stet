@@ -9,8 +9,8 @@ import ./playhead
 import ./rules/notation
 import ./rules/notebook { RequirementId }
 import ./rules/parts { Part, runs_of }
-import ./rules/signal { Span }
 import ./rules/sketch { letter, max_requirements }
+import ./rules/span { Span }
 import ./rules/verdict { Verdict }
 
 pub view Requirement(id: RequirementId) {

@@ -3,7 +3,8 @@
 import random { Rng }
 import ./formula { Formula }
 import ./rearranging { unrolled }
-import ./signal { Signal, Span, max_ticks }
+import ./signal { Signal, max_ticks }
+import ./span { Span }
 import ./trace { Trace }
 
 // How many random traces are tried that end, and how many that repeat.

@@ -1,6 +1,5 @@
 // Compares two requirements' tracks on one trace.
-import ./parts { marked_spans }
-import ./signal { Span, covers }
+import ./span { Span, covers, marked_spans }
 import ./verdict { Verdict }
 
 pub fn disagreements(first: [Verdict], second: [Verdict]) -> List<Span> {

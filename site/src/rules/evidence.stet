@@ -2,13 +2,13 @@
 // them, the verdict stays the same.
 import ./formula { Formula, Infix, Interval, Prefix }
 import ./judge { judge_infix }
-import ./parts { Part, are_judged, are_laid_out, marked_spans }
+import ./parts { Part, are_judged, are_laid_out }
 import ./relevance {
   is_ground, is_needed_by, is_traced, is_absent, prefix_rests_on, rests_on, rests_on_left,
   rests_on_right,
 }
 import ./repeating { a_track_is_always_exact }
-import ./signal { Span, covers }
+import ./span { Span, covers, marked_spans }
 import ./timeline { Timeline, the_horizon_is_far_enough, tick_of }
 import ./trace { Trace }
 import ./verdict { Verdict, verdict_at, verdict_then }

@@ -1,7 +1,8 @@
 // What dragging on a signal does to it. A gesture changes nothing by itself: its outcome is worked
 // out afresh from the signal as it was at the press, so dragging back restores what was passed
 // over. Positions are in ticks, so 2.5 is the middle of tick 2.
-import ./signal { Signal, Span, max_ticks }
+import ./signal { Signal, max_ticks }
+import ./span { Span }
 import ./trace { Length }
 
 // A press this near to the edge of a stretch takes hold of the edge.

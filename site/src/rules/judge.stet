@@ -2,7 +2,8 @@
 import ./formula { Formula, Infix, Prefix }
 import ./meaning { is_exact, is_track_of }
 import ./repeating { a_track_is_always_exact }
-import ./signal { Edge, Span }
+import ./signal { Edge }
+import ./span { Span }
 import ./timeline { Timeline, horizon_of, the_horizon_is_far_enough, times_cover_two_runs }
 import ./trace { Trace }
 import ./verdict { Verdict, both, either, opposite, verdict_at, verdict_of, verdict_then }

@@ -2,7 +2,7 @@
 import ./formula { Formula }
 import ./judge { judge }
 import ./meaning { is_track_of }
-import ./signal { Span, covers, cut_into_spans, tiles }
+import ./span { Span, cut_into_spans, tiles }
 import ./timeline { Timeline }
 import ./trace { Trace }
 import ./verdict { Verdict }
@@ -74,14 +74,4 @@ pub fn runs_of(track: [Verdict]) -> List<Span> {
   claim every run in result { run.to == track.size or track[run.to] != track[run.from] }
 
   cut_into_spans(track.size, tick => track[tick] != track[tick - 1])
-}
-
-// Gathers the marked ticks into spans.
-pub fn marked_spans(marks: [Bool]) -> List<Span> {
-  claim every tick: Int {
-    covers(result, tick) == (0 <= tick < marks.size and marks[tick])
-  }
-
-  cut_into_spans(marks.size, tick => marks[tick] != marks[tick - 1])
-    .filter(span => marks[span.from])
 }

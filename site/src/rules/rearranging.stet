@@ -1,5 +1,6 @@
 // Makes a new trace from some of another's ticks.
-import ./signal { Signal, Span, max_ticks }
+import ./signal { Signal, max_ticks }
+import ./span { Span }
 import ./trace { Trace }
 
 // A start that's inside the loop turns the loop round, so the run goes on as it would have.

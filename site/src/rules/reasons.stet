@@ -2,7 +2,7 @@
 import ./evidence { Side, deciding_side, grounds, window }
 import ./formula { Infix, Prefix }
 import ./parts { Part }
-import ./signal { Span, cut_into_spans }
+import ./span { Span, cut_into_spans }
 import ./timeline { Timeline }
 import ./verdict { Verdict }
 

@@ -1,6 +1,6 @@
 import ./helpers { random_formula, repeating, trace_of }
 import ./parser { parse }
-import ./signal { Span }
+import ./span { Span }
 
 fn found(first: Str, second: Str) -> Text {
   trace = tell_apart(parse(first), parse(second), ["a", "b"]) else return "nothing"

@@ -4,7 +4,7 @@ import ./judge { judge }
 import ./parser { parse }
 import ./samples { blank }
 import ./saved { from_fragment, to_fragment }
-import ./signal { Span }
+import ./span { Span }
 
 // There are more of these than a sketch has room for.
 const good_names: List<Text> = ["request", "grant", "c", "d", "e", "f", "g", "h", "i", "j", "k"]

@@ -1,7 +1,8 @@
 // Which drawn tick each time falls on. Time counts up from 0 forever, and until the trace's last
 // tick the two are the same. After that, a trace that repeats goes back to its loop's start. On one
 // that ends, the tick just past the end stands for all the time that's left.
-import ./signal { Edge, Span, Tick }
+import ./signal { Edge, Tick }
+import ./span { Span }
 import ./trace { Length }
 
 pub data Timeline { length: Length, loop_start: Tick? } where (loop_start else 0) < length
