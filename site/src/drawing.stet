@@ -1,7 +1,7 @@
 // The drag that's under way. The board shows its outcome at once, but the sketch only gets it when
 // the pointer is let go, so a drag is one step for Undo and one that's abandoned leaves no mark.
 import ./pad
-import ./rules/gesture { Gesture, nearest_edge, tick_at }
+import ./rules/gesture { Gesture, nearest_edge, tick_under }
 import ./rules/trace { Length, Trace }
 
 pub table Tool | label: Str | hint: Str {
@@ -57,7 +57,7 @@ pub fn press(pointer: Int, row: Int, position: F64) {
 
 pub fn press_loop(pointer: Int, position: F64) {
   if @drag is some(held) and held.pointer != pointer { return }
-  @drag = Drag { pointer, dragged: :loop_start(tick_at(position, @trace.length)) }
+  @drag = Drag { pointer, dragged: :loop_start(tick_under(position, @trace.length)) }
 }
 
 pub fn move_to(pointer: Int, position: F64) {
@@ -65,7 +65,7 @@ pub fn move_to(pointer: Int, position: F64) {
   if @drag?.pointer == pointer and edit @drag is some(held) {
     match edit held.dragged {
       :signal(gesture) => gesture.move_to(position)
-      :loop_start(start) => start = tick_at(position, length)
+      :loop_start(start) => start = tick_under(position, length)
     }
   }
 }

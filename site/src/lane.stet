@@ -1,7 +1,7 @@
 // The pieces that every track is drawn from.
 import ./drawing
 import ./playhead
-import ./rules/gesture { tick_at }
+import ./rules/gesture { tick_under }
 import ./rules/span { Span }
 
 // How many ticks along its lane the pointer is.
@@ -37,7 +37,7 @@ pub view ScrubLane(label: Str, reading: Str, children: view(), on.choose) {
 
   fn follow(event: PointerEvent) {
     if @is_held {
-      playhead.drag_to(tick_at(position(event), drawing.trace.length))
+      playhead.drag_to(tick_under(position(event), drawing.trace.length))
     }
   }
 

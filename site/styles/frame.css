@@ -5,7 +5,6 @@ html, body { background: var(--desk); }
 
 .masthead { display: flex; flex-wrap: wrap; align-items: center; gap: 0.25rem; padding-block: 0.6rem 0.2rem; }
 .masthead h1 { display: flex; align-items: center; gap: 0.5rem; margin: 0 auto 0 0; font-size: 1.15rem; }
-.masthead h1 svg { color: var(--ink); }
 
 .app main { display: grid; grid-template-columns: minmax(0, 1fr) 20rem; grid-template-rows: auto auto 1fr; gap: 0.75rem 1rem; align-items: start; }
 

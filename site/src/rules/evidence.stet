@@ -1,5 +1,6 @@
 // Finds the ticks that explain a verdict. They're enough to settle it: whatever is redrawn outside
 // them, the verdict stays the same.
+import ./any_time { a_track_is_always_exact }
 import ./formula { Formula, Infix, Interval, Prefix }
 import ./judge { judge_infix }
 import ./parts { Part, are_judged, are_laid_out }
@@ -7,7 +8,6 @@ import ./relevance {
   is_ground, is_needed_by, is_traced, is_absent, prefix_rests_on, rests_on, rests_on_left,
   rests_on_right,
 }
-import ./repeating { a_track_is_always_exact }
 import ./span { Span, covers, marked_spans }
 import ./timeline { Timeline, the_horizon_is_far_enough, tick_of }
 import ./trace { Trace }

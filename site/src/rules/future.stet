@@ -1,10 +1,10 @@
 // The harm that must never happen is a verdict that the future could overturn. This file states the
 // ordinary two-valued meaning of a formula on a run that never ends, and proves that a verdict of
 // holds or fails is right on every run that follows the trace, and its loop if it has one.
+import ./any_time { furthest, is_seen_before_the_horizon, recurs }
 import ./formula { Formula }
 import ./judge { judge }
 import ./meaning { is_confirmed, is_drawn, is_refuted }
-import ./repeating { furthest, is_seen_before_the_horizon, recurs }
 import ./timeline { Time, tick_of }
 import ./trace { Trace }
 

@@ -48,7 +48,7 @@ pub fn Gesture.outcome(self) -> Signal {
   claim result.name == @original.name
 
   var signal = copy @original
-  (first, last) = (tick_at(@start, @length), tick_at(@now, @length))
+  (first, last) = (tick_under(@start, @length), tick_under(@now, @length))
   swept = Span { from: min(first, last), to: max(first, last) + 1 }
   match @grip {
     :pencil => signal.paint(swept, true)
@@ -61,7 +61,7 @@ pub fn Gesture.outcome(self) -> Signal {
   signal
 }
 
-pub fn tick_at(position: F64, length: Length) -> Int {
+pub fn tick_under(position: F64, length: Length) -> Int {
   position.floor().to_int_clamped(0, length - 1)
 }
 
@@ -75,7 +75,7 @@ fn grip_at(signal: Signal, length: Length, position: F64) -> Grip {
     if before != after or (edge < length and signal.has_boundary(edge)) { return :edge(edge) }
   }
 
-  pressed = stretches.first_where(it => it.value and it.span.has(tick_at(position, length)))
+  pressed = stretches.first_where(it => it.value and it.span.has(tick_under(position, length)))
   if pressed is some(stretch) { :stretch(stretch.span) } else { :pencil }
 }
 

@@ -1,4 +1,5 @@
 // Proves that the highlights leave out no tick that their verdict needs.
+import ./any_time { a_track_is_always_exact, furthest, only_the_tick_matters }
 import ./evidence { Evidence }
 import ./formula { Formula, Infix, Prefix }
 import ./judge { judge }
@@ -7,7 +8,6 @@ import ./parts { Part, are_laid_out, is_laid_out }
 import ./relevance {
   is_absent, is_first, prefix_rests_on, rests_on, rests_on_left, rests_on_right, rests_on_tick,
 }
-import ./repeating { a_track_is_always_exact, furthest, only_the_tick_matters }
 import ./timeline { Timeline, horizon_of, tick_of }
 import ./trace { Trace }
 import ./verdict { Verdict, verdict_then }

@@ -1,7 +1,7 @@
 // Works out a formula's track from the tracks of its parts.
+import ./any_time { a_track_is_always_exact }
 import ./formula { Formula, Infix, Prefix }
 import ./meaning { is_exact, is_track_of }
-import ./repeating { a_track_is_always_exact }
 import ./signal { Edge }
 import ./span { Span }
 import ./timeline { Timeline, horizon_of, the_horizon_is_far_enough, times_cover_two_runs }

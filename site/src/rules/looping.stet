@@ -1,10 +1,10 @@
 // Proves that a loop decides everything, overturns nothing, and can be written out again.
+import ./any_time {
+  furthest, is_alike_at, is_seen_before_the_horizon, only_the_tick_matters, recurs,
+}
 import ./formula { Formula }
 import ./judge { judge }
 import ./meaning { is_confirmed, is_drawn, is_refuted }
-import ./repeating {
-  furthest, is_alike_at, is_seen_before_the_horizon, only_the_tick_matters, recurs,
-}
 import ./timeline { Time, horizon_of, tick_of }
 import ./trace { Trace }
 

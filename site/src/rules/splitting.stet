@@ -1,8 +1,8 @@
 // Proves that splitting a stretch, or joining its pieces again, never changes a verdict.
+import ./any_time { furthest }
 import ./formula { Formula }
 import ./judge { judge }
 import ./meaning { agree }
-import ./repeating { furthest }
 import ./trace { Trace }
 
 pub proof fn splitting_changes_no_verdict(formula: Formula, trace: Trace, row: Int, edge: Int) {

@@ -1,5 +1,5 @@
-// Proves that a formula's verdict at any time is the one at the tick that it falls on. That's why a
-// track needs only the drawn ticks.
+// Proves that a formula's verdict at any time is the one at the tick that it falls on, whether the
+// trace ends or repeats. That's why a track needs only the drawn ticks.
 import ./formula { Formula, max_delay }
 import ./meaning { is_confirmed, is_exact, is_refuted, is_track_of }
 import ./signal { max_ticks }
