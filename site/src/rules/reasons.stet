@@ -1,8 +1,8 @@
 // Tells the evidence in words, as steps that lead from a verdict down to the signals.
 import ./evidence { Side, deciding_side, grounds, window }
-import ./formula { Infix, Prefix }
+import ./formula { Formula, Infix, Prefix }
 import ./parts { Part }
-import ./span { Span, cut_into_spans }
+import ./span { Span, in_words, spans_of }
 import ./timeline { Timeline }
 import ./verdict { Verdict }
 
@@ -34,7 +34,7 @@ fn add_steps(edit steps: List<Step>, parts: [Part], row: Int, times: Span) {
   // Two branches can meet under an `ends` that's inside another.
   if steps.any(step => step.row == row and step.ticks == ticks) { return }
   verdict = part.track[tick]
-  finding = "{verb(part, verdict)} at {named(ticks)}"
+  finding = "{verb(part, verdict)} at {in_words(spans_of(ticks))}"
   if ticks.size > 1 {
     return steps.push(Step { row, ticks, verdict, finding, reason: "" })
   }
@@ -59,15 +59,6 @@ fn telling_ticks(track: [Verdict], ticks: [Int]) -> List<Int> {
   ticks[..change else ticks.size]
 }
 
-// As in "tick 3", "ticks 3–5", or round a loop, "ticks 21–23 and 0–2".
-fn named(ticks: [Int]) -> Text {
-  runs = cut_into_spans(ticks.size, i => ticks[i] != ticks[i - 1] + 1).map(run => {
-    if run.ticks() == 1 { "{ticks[run.from]}" } else { "{ticks[run.from]}–{ticks[run.to - 1]}" }
-  })
-
-  "{if ticks.size == 1 { "tick" } else { "ticks" }} {runs.join(" and ")}"
-}
-
 fn verb(part: Part, verdict: Verdict) -> Text {
   if part.formula is not :signal(_) or verdict == :undecided { return verdict.verb }
   if verdict == :holds { "is true" } else { "is false" }
@@ -78,7 +69,6 @@ fn reason(parts: [Part], row: Int, tick: Int) -> Text {
   (verdict, timeline, spans) = (part.track[tick], part.timeline, grounds(parts, row, tick))
   words = match part.formula {
     :signal(_) => ""
-    :prefix(:ends, _) => ends_reason(verdict, timeline, tick, spans[0].from)
     :prefix(operator, _) => prefix_reason(operator, verdict, timeline, tick, spans[0].from)
     :infix(:until, _, _) => until_reason(verdict, timeline, spans[0], spans[1])
     :infix(operator, _, _) => {
@@ -87,23 +77,39 @@ fn reason(parts: [Part], row: Int, tick: Int) -> Text {
     }
   }
 
-  start = timeline.loop_start else return words
-
-  // A window is named whole, even if its witness comes before the loop's end.
-  goes_round = match part.formula {
-    :prefix(:within(interval) | :throughout(interval), _) =>
-      window(interval, tick).to > timeline.length
-    :prefix(:always, _) if verdict == :holds => true
-    :prefix(:eventually, _) if verdict == :failed => true
-    :infix(:until, _, _) if verdict == :failed and spans[0].ticks() == 0 => true
-    else => spans.any(times => times.to > timeline.length)
+  if timeline.loop_start is some(start) and speaks_past_last_tick(part, tick, spans) {
+    return "{words} It goes round the loop, back to tick {start}."
   }
 
-  if goes_round { "{words} It goes round the loop, back to tick {start}." } else { words }
+  words
+}
+
+// Whether the reason speaks of any time after the last tick. `spans` are the verdict's grounds.
+fn speaks_past_last_tick(part: Part, tick: Int, spans: [Span]) -> Bool {
+  if is_about_all_time(part.formula, part.track[tick], spans) { return true }
+
+  // A window is named whole, even if its witness comes before the loop's end.
+  length = part.timeline.length
+  if part.formula.interval() is some(interval) { return window(interval, tick).to > length }
+  spans.any(times => times.to > length)
+}
+
+// An operator that has no deadline, and never finds the tick that it's looking for, has looked at
+// all the time to come. Its grounds don't show that, since they stop once they have each tick,
+// which may be at the last.
+fn is_about_all_time(formula: Formula, verdict: Verdict, spans: [Span]) -> Bool {
+  match formula {
+    :prefix(:always, _) => verdict == :holds
+    :prefix(:eventually, _) => verdict == :failed
+    // With no tick of the left side to blame, it fails because the right side never holds.
+    :infix(:until, _, _) => verdict == :failed and spans[0].ticks() == 0
+    else => false
+  }
 }
 
 const waits = "The answer waits on ticks past the end."
 
+// `witness` is the first time that the verdict rests on.
 fn prefix_reason(
   operator: Prefix,
   verdict: Verdict,
@@ -111,29 +117,36 @@ fn prefix_reason(
   tick: Int,
   witness: Int,
 ) -> Text {
-  looks = match operator {
-    :within(interval) | :throughout(interval) => looks_at(timeline, window(interval, tick))
-    :next => looks_at(timeline, Span.at(tick + 1))
-    else => "It looks from tick {tick} on"
-  }
-
+  seen_at = timeline.tick_at(witness)
   match (operator, verdict) {
     (:negation, :undecided) => "So is its condition."
     (:negation, _) => "It’s the opposite of its condition."
+    (:next, :undecided) => "{looks_at(timeline, Span.at(tick + 1))}. {waits}"
+    (:next, _) => "{looks_at(timeline, Span.at(tick + 1))}."
+    (:ends, _) => ends_reason(verdict, timeline, tick, witness)
     (:always, :undecided) =>
       "Nothing has broken it so far, but no finite trace can confirm “always”."
     (:eventually, :undecided) =>
       "Nothing has met it so far, but no finite trace can refute “eventually”."
-    (_, :undecided) => "{looks}. {waits}"
-    (:next, _) => "{looks}."
-    (:within(_) | :eventually, :failed) => "{looks}, and its condition never holds there."
-    (:throughout(_) | :always, :holds) => "{looks}, and its condition holds all that time."
-    _ => "{looks}, and its condition {verdict.verb} at tick {timeline.tick_at(witness)}."
+    (:within(interval) | :throughout(interval), :undecided) =>
+      "{looks_at(timeline, window(interval, tick))}. {waits}"
+    (:always, _) => "It looks from tick {tick} on, and {found(:failed, verdict, seen_at)}."
+    (:eventually, _) => "It looks from tick {tick} on, and {found(:holds, verdict, seen_at)}."
+    (:throughout(interval), _) =>
+      "{looks_at(timeline, window(interval, tick))}, and {found(:failed, verdict, seen_at)}."
+    (:within(interval), _) =>
+      "{looks_at(timeline, window(interval, tick))}, and {found(:holds, verdict, seen_at)}."
   }
 }
 
 fn looks_at(timeline: Timeline, times: Span) -> Text {
-  "It looks at {if timeline.repeats() { named(timeline.ticks_in(times)) } else { times.text() }}"
+  "It looks at {in_words(timeline.on_ruler(times))}"
+}
+
+// What came of looking along the ticks for one where the condition has the `sought` verdict.
+fn found(sought: Verdict, verdict: Verdict, seen_at: Int) -> Text {
+  if verdict == sought { return "its condition {verdict.verb} at tick {seen_at}" }
+  "its condition {if sought == :holds { "never holds there" } else { "holds all that time" }}"
 }
 
 fn ends_reason(verdict: Verdict, timeline: Timeline, tick: Int, witness: Int) -> Text {

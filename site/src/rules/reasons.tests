@@ -147,6 +147,7 @@ test told_on_loop {
   "ends a", "...#", "", 3     => "Its condition holds at tick 3 and fails at tick 1, so a stretch ends here. ↻ is true at tick 3"
   "ends a", ".#.#", "", 3     => "Its condition holds one tick later, at tick 1, so no stretch ends here. ↻ is true at tick 1"
   "ends a", ".#..", "", 3     => "Its condition fails at tick 3, so there’s no stretch to end. is false at tick 3"
+  "ends a", ".#", "", 1       => "Its condition holds one tick later, at tick 1, so no stretch ends here. ↻ is true at tick 1"
   "G a", "###.", "", 2        => "It looks from tick 2 on, and its condition fails at tick 3. is false at tick 3"
   "G a", "#.##", "", 2        => "It looks from tick 2 on, and its condition fails at tick 1. ↻ is false at tick 1"
   "G a", "####", "", 0        => "It looks from tick 0 on, and its condition holds all that time. ↻ is true at ticks 0–3"

@@ -9,8 +9,17 @@ pub fn Span.has(self, tick: Int) -> Bool { @from <= tick < @to }
 
 pub fn Span.ticks(self) -> Int { @to - @from }
 
-pub fn Span.text(self) -> Text {
-  if @ticks() == 1 { "tick {@from}" } else { "ticks {@from}–{@to - 1}" }
+pub fn Span.text(self) -> Text { in_words([self]) }
+
+// As in "tick 3", "ticks 3–5", or round a loop, "ticks 21–23 and 0–2".
+pub fn in_words(spans: [Span]) -> Text {
+  var words = if spans is [only] and only.ticks() == 1 { "tick " } else { "ticks " }
+  for i, span in spans {
+    if i > 0 { words.add(" and ") }
+    words.add(if span.ticks() == 1 { "{span.from}" } else { "{span.from}–{span.to - 1}" })
+  }
+
+  words
 }
 
 pub spec fn covers(spans: [Span], tick: Int) -> Bool {
@@ -57,4 +66,14 @@ pub fn marked_spans(marks: [Bool]) -> List<Span> {
 
   cut_into_spans(marks.size, tick => marks[tick] != marks[tick - 1])
     .filter(span => marks[span.from])
+}
+
+// Gathers the ticks that follow one another into spans, and keeps their order.
+pub fn spans_of(ticks: [Int]) -> List<Span> {
+  var spans = List<Span>()
+  for tick in ticks {
+    if spans.last()?.to == tick { spans[spans.size - 1].to += 1 } else { spans.push(Span.at(tick)) }
+  }
+
+  spans
 }

@@ -2,7 +2,7 @@
 // tick the two are the same. After that, a trace that repeats goes back to its loop's start. On one
 // that ends, the tick just past the end stands for all the time that's left.
 import ./signal { Edge, Tick }
-import ./span { Span }
+import ./span { Span, spans_of }
 import ./trace { Length }
 
 pub data Timeline { length: Length, loop_start: Tick? } where (loop_start else 0) < length
@@ -39,6 +39,11 @@ pub fn Timeline.ticks_in(self, times: Span) -> List<Int> {
   }
 
   ticks
+}
+
+// Where these times are on the ruler, which counts on past the end of a trace that has one.
+pub fn Timeline.on_ruler(self, times: Span) -> List<Span> {
+  if @repeats() { spans_of(@ticks_in(times)) } else { [times] }
 }
 
 pub spec fn tick_of(timeline: Timeline, time: Int) -> Int {
