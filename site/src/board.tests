@@ -1,5 +1,5 @@
 import test_tabs { css, open_tab }
-import ./reading { click_at, drag, enter, highlights, point, track, true_stretches }
+import ./helpers { click_at, drag, enter, highlights, point, track, true_stretches }
 
 with test_tabs
 

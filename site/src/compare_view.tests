@@ -1,5 +1,5 @@
 import test_tabs { css, open_tab, role }
-import ./reading { enter, laptop, loop_start, repeat_from, true_stretches }
+import ./helpers { drag, enter, laptop, loop_start, repeat_from, true_stretches }
 
 with test_tabs
 
@@ -108,7 +108,7 @@ test "two requirements that the board or an example tells apart aren't said to a
   burst = "throughout 9 request and throughout 10..19 not request"
   enter(tab, "Formula A", "always ({burst} implies within 20..22 grant)")
   enter(tab, "Formula B", "always ({burst} implies within 20..25 grant)")
-  reading.drag(tab, "Draw request", 0.5, 9.5)
+  drag(tab, "Draw request", 0.5, 9.5)
   expect tab.texts(css(".compare p")) == ["A and B disagree here at tick 0."]
   if each(false, true) {
     tab.click("Keep this trace")

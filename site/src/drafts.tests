@@ -1,5 +1,5 @@
 import test_tabs { BrowserTab, css, open_tab, role }
-import ./reading { enter, track }
+import ./helpers { copy_link_of, enter, miss_a_save, saved_text, track }
 
 with test_tabs
 
@@ -64,8 +64,7 @@ test "leaving asks about usable text that's still waiting, unless it says nothin
 
 test "a link uses the formula that's being typed, so leaving has nothing to ask about" {
   tab = open_tab("/")
-  tab.click("Copy link")
-  link = "/#{(tab.copied() else "").cut('#').1 else panic("no link")}"
+  link = copy_link_of(tab)
   tab.click(role(:tab, "Until"))
   tab.type("Formula A", "next grant")
   tab.visit(link)
@@ -107,10 +106,10 @@ test "unfinished text isn't saved, or put in a link" {
   tab = open_tab("/")
   tab.click("Add signal")
   tab.click("Copy link")
-  before = (tab.stored(:unsent, "notebook"), tab.copied())
+  before = (saved_text(tab), tab.copied())
   tab.type("Formula A", unfinished)
   for button in ["Undo", "Redo", "Copy link"] { tab.click(button) }
-  expect (tab.stored(:unsent, "notebook"), tab.copied()) == before
+  expect (saved_text(tab), tab.copied()) == before
   expect tab.value("Formula A") == unfinished
 }
 
@@ -129,8 +128,7 @@ test "an edit that's given up for another tab's takes no unfinished text with it
   tab = open_tab("/")
   tab.click("Add signal")
   tab.type("Formula A", unfinished)
-  theirs = (tab.stored(:unsent, "notebook") else "").replace("Deadline", "Theirs")
-  tab.store(:unsent, "notebook", theirs, is_heard: false)
+  miss_a_save(tab, "Deadline", "Theirs")
   tab.click("Remove requirement A")
   expect tab.has_text(css(".toast"), "Another tab") and tab.value("Formula A") == unfinished
 }
@@ -139,8 +137,7 @@ test "a rename that's given up for another tab's edit keeps no text that the edi
   tab = open_tab("/")
   tab.click("Add signal")
   for field in ["Formula A", "Formula B"] { tab.type(field, unfinished) }
-  theirs = (tab.stored(:unsent, "notebook") else "").replace("within 5", "within 4")
-  tab.store(:unsent, "notebook", theirs, is_heard: false)
+  miss_a_save(tab, "within 5", "within 4")
   enter(tab, "Name of grant", "ack")
   expect tab.value("Formula A") == "always (request implies within 4 grant)"
   expect tab.value("Formula B") == unfinished

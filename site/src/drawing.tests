@@ -1,5 +1,5 @@
 import test_tabs { css, open_tab }
-import ./reading { click_at, point, track, true_stretches }
+import ./helpers { click_at, drag, point, track, true_stretches }
 
 with test_tabs
 
@@ -23,10 +23,10 @@ test "verdicts change while a stretch is still held, and the drag is one step fo
 
 test "stretches are drawn, resized and erased" {
   tab = open_tab("/")
-  reading.drag(tab, "Draw request", 12.5, 14.5)
-  reading.drag(tab, "Draw request", 15.0, 18.0)
+  drag(tab, "Draw request", 12.5, 14.5)
+  drag(tab, "Draw request", 15.0, 18.0)
   tab.click("Erase")
-  reading.drag(tab, "Draw request", 12.5, 5.5)
+  drag(tab, "Draw request", 12.5, 5.5)
   expect true_stretches(tab, "request") == "tick 2, ticks 13–17, tick 21"
   expect true_stretches(tab, "grant") == "ticks 5–6, ticks 16–17"
 }
@@ -40,7 +40,7 @@ test "a split changes no verdict, and lets one piece be moved" {
   expect tab.texts(css(".run")) == verdicts
 
   tab.click("Draw")
-  reading.drag(tab, "Draw grant", 16.5, 11.5)
+  drag(tab, "Draw grant", 16.5, 11.5)
   expect true_stretches(tab, "grant") == "ticks 5–6, tick 11, tick 17"
 }
 

@@ -1,7 +1,10 @@
 // The condition `ends`, on the page.
 import codec
 import test_tabs { BrowserTab, css, open_tab, role }
-import ./reading { click_at, drag, enter, highlights, laptop, repeat_from, track, true_stretches }
+import ./helpers {
+  click_at, copy_link_of, drag, enter, highlights, laptop, repeat_from, set_saved_text, track,
+  true_stretches,
+}
 
 with test_tabs
 
@@ -92,9 +95,7 @@ test "ends is judged on the examples, after a reload and in a link" {
   written = tab.value("Formula A")
   expect written == "eventually ((ends request) and next grant)"
   tab.reload()
-  tab.click("Copy link")
-  friend =
-    open_tab("/#{(tab.copied() else "").cut('#').1 else panic("no link")}", browser: "friend")
+  friend = open_tab(copy_link_of(tab), browser: "friend")
   for reader in [tab, friend] {
     expect reader.value("Formula A") == written and reader.texts(css(".outcome")) == outcomes
   }
@@ -117,7 +118,7 @@ const old_sketch =
 fn with_old_sketch() -> BrowserTab {
   if each(false, true) { return open_tab("/#{codec.base64_url(old_sketch)}") }
   tab = open_tab("/")
-  tab.store(:unsent, "notebook", `{"open":0,"sketches":[` + old_sketch + "]}")
+  set_saved_text(tab, `{"open":0,"sketches":[` + old_sketch + "]}")
   tab.reload()
   tab
 }

@@ -1,5 +1,5 @@
 import test_tabs { css, open_tab }
-import ./reading { enter, laptop, loop_start, repeat_from, track, true_stretches }
+import ./helpers { copy_link_of, enter, laptop, loop_start, repeat_from, track, true_stretches }
 import ./rules/samples { blank }
 import ./rules/saved { to_fragment }
 
@@ -117,9 +117,7 @@ test "an example's loop outlasts a reload, and goes to another tab and in a link
   tab.click("Keep this trace")
   repeat_from(tab, 18)
   tab.reload()
-  tab.click("Copy link")
-  link = "/#{(tab.copied() else "").cut('#').1 else panic("no link")}"
-  friend = open_tab(link, browser: "friend")
+  friend = open_tab(copy_link_of(tab), browser: "friend")
   for reader in [tab, other, friend] {
     expect loop_start(reader) == 18
     expect reader.texts(css(".thumbnail small")) == ["repeats from 16"]

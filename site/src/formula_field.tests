@@ -1,5 +1,5 @@
 import test_tabs { css, open_tab }
-import ./reading { enter, track }
+import ./helpers { enter, track }
 
 with test_tabs
 

@@ -1,5 +1,5 @@
 import test_tabs { BrowserTab, becomes_true, css, open_tab }
-import ./reading { click_at, enter, point, true_stretches }
+import ./helpers { click_at, enter, point, true_stretches }
 import ./rules/parser { parse }
 
 with test_tabs

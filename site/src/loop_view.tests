@@ -1,5 +1,5 @@
 import test_tabs { css, open_tab, role }
-import ./reading {
+import ./helpers {
   click_at, enter, highlights, loop_start, point, repeat_from, track, true_stretches,
 }
 

@@ -1,5 +1,5 @@
 import test_tabs { BrowserTab, css, open_tab, role }
-import ./reading { enter, laptop, true_stretches }
+import ./helpers { enter, laptop, miss_a_save, saved_text, true_stretches }
 
 with test_tabs
 
@@ -44,8 +44,7 @@ fn outdated_tab() -> BrowserTab {
   tab = open_tab("/")
   for _ in 0..2 { tab.click("Add signal") }
   tab.click("Undo")
-  theirs = (tab.stored(:unsent, "notebook") else "").replace("Deadline", "Theirs")
-  tab.store(:unsent, "notebook", theirs, is_heard: false)
+  miss_a_save(tab, "Deadline", "Theirs")
   tab
 }
 
@@ -59,7 +58,7 @@ test "a tab that missed another's save doesn't erase it by opening a sketch" {
 test "whatever a tab does after it missed a save, it keeps that save and says so" {
   tab = outdated_tab()
   tab.click(each("Add signal", "Delete this sketch", "Undo", "Redo"))
-  expect (tab.stored(:unsent, "notebook") else "").contains("Theirs")
+  expect (saved_text(tab) else "").contains("Theirs")
   expect tab.has_text(css(".toast"), "Another tab") and tab.is_disabled("Undo")
   tab.click(role(:tab, "Theirs"))
   expect tab.count(css(".signal")) == 3

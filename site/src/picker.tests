@@ -1,5 +1,5 @@
 import test_tabs { BrowserTab, css, open_tab, role }
-import ./reading { enter, track }
+import ./helpers { enter, track }
 
 with test_tabs
 

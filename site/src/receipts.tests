@@ -1,5 +1,5 @@
 import test_tabs { BrowserTab, open_tab, role, wait }
-import ./reading { enter, link_to_l }
+import ./helpers { enter, link_to_l, saved_text, set_saved_text }
 import ./rules/samples { samples }
 
 with test_tabs
@@ -20,13 +20,13 @@ test "a link's sketch outlasts a save that was made without knowing of it, whene
   }
 
   enter(author, "Title", "Mine")
-  theirs = author.stored(:unsent, "notebook")
+  theirs = saved_text(author)
 
   tab = open_tab("/")
-  if not was_heard_late { tab.store(:unsent, "notebook", theirs, is_heard: false) }
+  if not was_heard_late { set_saved_text(tab, theirs, is_heard: false) }
   tab.visit(link_to_l)
   wait(delay)
-  if was_heard_late { tab.store(:unsent, "notebook", theirs) }
+  if was_heard_late { set_saved_text(tab, theirs) }
   expect tab.value("Title") == "L"
   expect saved_titles(tab) == ["Mine"] + samples()[1..].map(sample => sample.title) + ["L"]
 }
@@ -61,9 +61,9 @@ test "a link opens while storage is full, and is saved once there's room" {
 
 test "after a minute, a link leaves nothing in storage but its sketch" {
   tab = open_tab(link_to_l)
-  expect (tab.stored(:unsent, "notebook") else "").contains("receipts")
+  expect (saved_text(tab) else "").contains("receipts")
   wait(61s)
   tab.click("Delete this sketch")
   expect tab.count(role(:tab)) == 6
-  expect not (tab.stored(:unsent, "notebook") else panic("not saved")).contains("receipts")
+  expect not (saved_text(tab) else panic("not saved")).contains("receipts")
 }

@@ -3,7 +3,7 @@
 import json
 import random
 import test_tabs { BrowserTab, css, open_tab }
-import ./reading { enter }
+import ./helpers { enter, set_saved_text }
 import ./rules/notebook { Notebook }
 import ./rules/samples { blank }
 import ./rules/saved { SavedNotebook }
@@ -223,7 +223,7 @@ test "whatever two tabs do, each requirement keeps what's its own" {
   for _ in 0..2 { model.add_sheet() }
   tab = open_tab("/")
   saved = SavedNotebook.of(Notebook([blank(), blank()]))
-  tab.store(:unsent, "notebook", json.encode(saved))
+  set_saved_text(tab, json.encode(saved))
   tab.reload()
   other = open_tab("/")
   var bookmark = Bookmark { sheet: model.sheets[0] }

@@ -1,5 +1,5 @@
 import test_tabs { css, open_blank_tab, open_tab, role }
-import ./reading { enter }
+import ./helpers { enter, saved_text, set_saved_text, true_stretches }
 
 with test_tabs
 
@@ -17,7 +17,7 @@ test "edits, examples, an undo and the open sketch all outlast a reload" {
 test "saved text that can't be read is set aside, and the samples are shown" {
   damaged = each("nonsense", `{"sketches":[],"open":0}`)
   tab = open_tab("/")
-  tab.store(:unsent, "notebook", damaged)
+  set_saved_text(tab, damaged)
   tab.reload()
   tab.click("Keep this trace")
   expect tab.count(role(:tab)) == 6 and tab.stored(:unsent, "notebook.unread") == damaged
@@ -52,7 +52,7 @@ test "edits that are made while storage is full are all saved once there's room"
 test "an open tab saves its sketches again if they were damaged or cleared behind its back" {
   tab = open_tab("/")
   for _ in 0..2 { tab.click("Add signal") }
-  tab.store(:unsent, "notebook", each(some("nonsense"), none), is_heard: false)
+  set_saved_text(tab, each(some("nonsense"), none), is_heard: false)
   tab.click("Add signal")
   tab.reload()
   expect tab.count(css(".signal")) == 5
@@ -62,7 +62,7 @@ test "an open tab saves its sketches again if they were damaged or cleared behin
 test "edits are saved in the one area that outlasts a killed browser" {
   tab = open_tab("/")
   tab.click("Add signal")
-  expect (tab.stored(:unsent, "notebook") else "").contains("signal1")
+  expect (saved_text(tab) else "").contains("signal1")
 }
 
 test "sketches that an earlier version saved are carried over" {
@@ -74,7 +74,7 @@ test "sketches that an earlier version saved are carried over" {
   tab.click("Add signal")
   tab.reload()
   expect tab.texts(role(:tab)) == ["Old"] and tab.count(css(".signal")) == 2
-  expect reading.true_stretches(tab, "a") == "tick 1, tick 2"
+  expect true_stretches(tab, "a") == "tick 1, tick 2"
 }
 
 test "the page says so if it shows the samples in place of sketches that it can't read" {

@@ -1,5 +1,5 @@
 import test_tabs { BrowserTab, css, open_tab, role }
-import ./reading { copy_link_of, enter, link_to_l, text_fields }
+import ./helpers { copy_link_of, enter, link_to_l, text_fields }
 
 with test_tabs
 

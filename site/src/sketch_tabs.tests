@@ -1,5 +1,5 @@
 import test_tabs { css, open_tab, role }
-import ./reading { click_at, enter, laptop, true_stretches }
+import ./helpers { click_at, drag, enter, laptop, repeat_from, true_stretches }
 
 with test_tabs
 
@@ -70,12 +70,12 @@ test "the drag that each sample suggests makes its requirements agree" {
   ]
   for (title, signal, from, to, verdict) in cases {
     tab.click(role(:tab, title))
-    reading.drag(tab, "Draw {signal}", from, to)
+    drag(tab, "Draw {signal}", from, to)
     expect tab.texts(css(".requirement .verdict")) == ["{verdict} at 0", "{verdict} at 0"]
   }
 
   tab.click(role(:tab, "Again and again"))
-  reading.repeat_from(tab, 12)
+  repeat_from(tab, 12)
   expect tab.texts(css(".requirement .verdict")) == ["fails at 0", "fails at 0"]
 }
 

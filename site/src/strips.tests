@@ -1,5 +1,5 @@
 import test_tabs { BrowserTab, becomes_true, css, open_tab }
-import ./reading { click_at, enter, loop_start, repeat_from, track }
+import ./helpers { click_at, enter, loop_start, repeat_from, track }
 
 with test_tabs
 

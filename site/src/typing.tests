@@ -1,6 +1,9 @@
 // Clicking, dragging and leaving the page while a field still holds what was typed.
 import test_tabs { BrowserTab, css, open_tab, role, wait }
-import ./reading { drag, laptop, loop_start, text_fields, track, true_stretches }
+import ./helpers {
+  click_at, copied_link, drag, enter, laptop, loop_start, set_saved_text, text_fields, track,
+  true_stretches,
+}
 
 with test_tabs
 
@@ -50,8 +53,7 @@ test "one click uses a typed formula, and then copies a link that has it" {
   tab = laptop()
   tab.type("Formula A", "next grant")
   press_and_release(tab, "Copy link")
-  friend =
-    open_tab("/#{(tab.copied() else "").cut('#').1 else panic("no link")}", browser: "friend")
+  friend = open_tab(copied_link(tab), browser: "friend")
   expect friend.value("Formula A") == "next grant"
 }
 
@@ -88,7 +90,7 @@ fn outcome(tab: BrowserTab, control: Str, by_finger: Bool) -> List<Text> {
 }
 
 fn start_typing(tab: BrowserTab, field: Str, text: Str) {
-  tab.store(:unsent, "notebook", none)
+  set_saved_text(tab, none)
   tab.reload()
   tab.type(field, text)
 }
@@ -106,7 +108,7 @@ test "a click on any control does the same, whether or not Enter was pressed fir
 
   (hasty, careful) = (laptop("hasty"), laptop("careful"))
   before = controls(careful)
-  reading.enter(careful, field, text)
+  enter(careful, field, text)
 
   // A new formula's tracks aren't the old one's, even where they have the same label.
   lasting =
@@ -154,8 +156,8 @@ test "a part's button or a step of the explanation is for the part that it named
 
 test "a step of the explanation uses a typed formula, even if its own click removes it" {
   tab = laptop()
-  reading.enter(tab, "Formula A", "ends grant")
-  reading.click_at(tab, "A: ends grant", 6.5)
+  enter(tab, "Formula A", "ends grant")
+  click_at(tab, "A: ends grant", 6.5)
   tab.type("Formula B", "next grant")
   press_and_release(tab, css(".why li:last-child strong"))
   expect tab.is_visible("B: next grant") and tab.is_visible("Why this part of A is false at tick 7")
@@ -163,7 +165,7 @@ test "a step of the explanation uses a typed formula, even if its own click remo
 
 test "a tap that draws does nothing else, though the page scrolls under the finger" {
   tab = laptop()
-  reading.enter(tab, "Formula A", "X ".repeat(20) + "grant")
+  enter(tab, "Formula A", "X ".repeat(20) + "grant")
   tab.type("Formula A", "grant")
   tab.scroll_by("Formula A", 0.0, 2000.0)
   tab.tap("Draw request")

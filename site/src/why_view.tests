@@ -1,5 +1,5 @@
 import test_tabs { css, open_tab }
-import ./reading { click_at, enter, highlights }
+import ./helpers { click_at, enter, highlights }
 
 test "the explanation leads down to the signals, and a step can be followed" with test_tabs {
   tab = open_tab("/")

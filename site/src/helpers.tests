@@ -1,4 +1,4 @@
-// Helpers that read the board back, and work it with the pointer.
+// What the page's tests share. They read the board back, work it, and reach its links and storage.
 import test_tabs { BrowserTab, css, open_tab }
 
 pub fn laptop(browser: Str = "tab") -> BrowserTab {
@@ -64,7 +64,25 @@ pub fn text_fields(tab: BrowserTab) -> List<Text> {
 // A sketch called "L", with one signal, a.
 pub const link_to_l = "/#eyJ0aXRsZSI6ICJMIiwgInRyYWNlIjogeyJsZW5ndGgiOiAzLCAic2lnbmFscyI6IFtbImEiLCAiIyJdXX0sICJyZXF1aXJlbWVudHMiOiBbImEiXX0"
 
+// The link that the tab has copied, as an address that a test can open.
+pub fn copied_link(tab: BrowserTab) -> Text {
+  "/#{(tab.copied() else "").cut('#').1 else panic("no link")}"
+}
+
 pub fn copy_link_of(tab: BrowserTab) -> Text {
   tab.click("Copy link")
-  "/#{(tab.copied() else "").cut('#').1 else panic("no link")}"
+  copied_link(tab)
+}
+
+pub fn saved_text(tab: BrowserTab) -> Text? { tab.stored(:unsent, "notebook") }
+
+// The page takes this for another tab's save.
+pub fn set_saved_text(tab: BrowserTab, text: Str?, is_heard: Bool = true) {
+  tab.store(:unsent, "notebook", text, is_heard: is_heard)
+}
+
+// Has the tab miss another's save, which changed `from` to `to` in the saved text.
+pub fn miss_a_save(tab: BrowserTab, from: Str, to: Str) {
+  theirs = (saved_text(tab) else panic("nothing is saved")).replace(from, to)
+  set_saved_text(tab, theirs, is_heard: false)
 }
