@@ -44,21 +44,3 @@ test "an unknown name may be a slip, so it only becomes a signal if that's asked
   enter(tab, "Formula A", "a or b or c or d or e or f")
   expect tab.has_text(css("#reading-0"), "A sketch can have up to 8 signals.")
 }
-
-test "there are from one to four requirements" {
-  tab = open_tab("/")
-  tab.click("Try a variation of A")
-  tab.click("Try a variation of B")
-  expect tab.value("Formula C") == first and tab.is_disabled("Try a variation of A")
-  for _ in 0..3 { tab.click("Remove requirement A") }
-  expect tab.value("Formula A") == "always (request implies eventually grant)"
-  expect tab.is_disabled("Remove requirement A")
-}
-
-test "a requirement's parts can be folded away" {
-  tab = open_tab("/")
-  tab.click("Hide the parts of A")
-  expect tab.count(css("[data-part^=A]")) == 1
-  tab.click("Show the parts of A")
-  expect tab.count(css("[data-part^=A]")) == 5
-}

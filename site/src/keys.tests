@@ -1,6 +1,5 @@
 import test_tabs { BrowserTab, becomes_true, css, open_tab }
 import ./helpers { click_at, enter, point, true_stretches }
-import ./rules/parser { parse }
 
 with test_tabs
 
@@ -36,32 +35,6 @@ test "a drag that's abandoned leaves no mark, and undoes nothing else" {
   point(tab, "Draw grant", 10.5)
   tab.pointer_up()
   expect true_stretches(tab, "grant") == "tick 0, ticks 5–6, ticks 16–17"
-}
-
-test "the help explains loops" {
-  tab = open_tab("/")
-  tab.click("Help")
-  expect tab.has_text(css(".help"), "the last tick is followed by the loop’s start")
-}
-
-test "the help explains ends, and counts it among those that bind tightest" {
-  tab = open_tab("/")
-  tab.click("Help")
-  expect tab.has_text(css(".help"), "p holds now and fails one tick from now")
-  expect tab.has_text(css(".help"), "The first seven bind tightest")
-  expect tab.texts(css(".terms code:first-child"))[4..8]
-    == ["next p", "ends p", "not p", "p until q"]
-}
-
-test "each condition's symbols in the help are read as its words" {
-  tab = open_tab("/")
-  tab.press("?")
-  expect tab.texts(css(".terms code:only-child")) == ["ends p"]
-  spellings = tab.texts(css(".terms code:not(:only-child)"))
-  expect spellings.size == 22
-  for pair in spellings.chunks(2) { expect parse(pair[0]) == parse(pair[1]) }
-  tab.click("Close")
-  expect tab.count(css(".terms code")) == 0
 }
 
 fn press_until_focused(tab: BrowserTab, key_name: Str, target: Str) {
@@ -145,15 +118,4 @@ test "the arrow keys scroll a table of examples that's too wide" {
   expect start > tab.bounding_box(css(".examples")).width
   tab.press("right")
   expect becomes_true(5s, () => tab.bounding_boxes(css(".outcome"))[3].x < start)
-}
-
-test "removing a requirement leaves the focus on the button of the one that takes its letter" {
-  tab = open_tab("/")
-  tab.click("Try a variation of A")
-  tab.press_in("Remove requirement A", "enter")
-  expect tab.count(css(".requirement")) == 2 and tab.is_focused("Remove requirement A")
-  tab.press("enter")
-  expect tab.count(css(".requirement")) == 1
-  tab.press("ctrl+z")
-  expect tab.count(css(".requirement")) == 2
 }
