@@ -1,15 +1,17 @@
 import random
-import ./helpers { random_formula, random_repeating_trace, random_trace, repeating, trace_of }
+import ./helpers { either_trace, random_formula, repeating, trace_of }
 import ./judge { judge }
 import ./parser { parse }
 import ./parts { parts_of }
 
-// The evidence on a, and then on b, for the verdict at tick 0.
-fn shown(text: Str, a: Str, b: Str = "") -> List<Text> {
-  parts = parts_of(parse(text), trace_of(a, b))
-  evidence = Evidence(parts, 0, 0)
+// The evidence on a, and then on b, for the verdict at `tick`.
+fn shown_at(text: Str, trace: Trace, tick: Int) -> List<Text> {
+  parts = parts_of(parse(text), trace)
+  evidence = Evidence(parts, 0, tick)
   ["a", "b"].map(name => evidence.on_signal(parts, name).map(span => span.text()).join(", "))
 }
+
+fn shown(text: Str, a: Str, b: Str = "") -> List<Text> { shown_at(text, trace_of(a, b), 0) }
 
 test "a missed deadline is explained by its request and its whole window" {
   expect shown("always (a implies within 2 b)", "#..#....", ".#....#") == ["tick 3", "ticks 3–5"]
@@ -63,44 +65,37 @@ test "an undecided until doesn't rest on its left side at the goal, where that n
   expect shown("(a or next next a) until b", "..", ".#") == ["tick 0, tick 2", "ticks 0–1"]
 }
 
-// The same for the verdict at `tick`, on a trace that repeats from `start`.
-fn shown_on_loop(text: Str, start: Int, a: Str, b: Str, tick: Int) -> List<Text> {
-  parts = parts_of(parse(text), repeating(start, a, b))
-  evidence = Evidence(parts, 0, tick)
-  ["a", "b"].map(name => evidence.on_signal(parts, name).map(span => span.text()).join(", "))
-}
-
 test "on a loop, the witness is the first in time, and a window falls on drawn ticks" {
-  expect shown_on_loop("next a", 1, "....", "", 3) == ["tick 1", ""]
-  expect shown_on_loop("eventually a", 0, ".#.#.", "", 2) == ["tick 3", ""]
-  expect shown_on_loop("eventually a", 1, "#.##.", "", 4) == ["tick 2", ""]
-  expect shown_on_loop("always a", 2, "#####", "", 3) == ["ticks 2–4", ""]
-  expect shown_on_loop("within 2 a", 1, ".....", "", 3) == ["tick 1, ticks 3–4", ""]
-  expect shown_on_loop("within 998..999 a", 1, ".....", "", 0) == ["ticks 2–3", ""]
-  expect shown_on_loop("within 997..999 a", 0, "##..", "", 2) == ["tick 0", ""]
+  expect shown_at("next a", repeating(1, "...."), 3) == ["tick 1", ""]
+  expect shown_at("eventually a", repeating(0, ".#.#."), 2) == ["tick 3", ""]
+  expect shown_at("eventually a", repeating(1, "#.##."), 4) == ["tick 2", ""]
+  expect shown_at("always a", repeating(2, "#####"), 3) == ["ticks 2–4", ""]
+  expect shown_at("within 2 a", repeating(1, "....."), 3) == ["tick 1, ticks 3–4", ""]
+  expect shown_at("within 998..999 a", repeating(1, "....."), 0) == ["ticks 2–3", ""]
+  expect shown_at("within 997..999 a", repeating(0, "##.."), 2) == ["tick 0", ""]
 }
 
 test "ends is explained round the loop" {
-  expect shown_on_loop("ends a", 1, "#.##", "", 3) == ["tick 1, tick 3", ""]
-  expect shown_on_loop("ends a", 0, "#.##", "", 3) == ["tick 0", ""]
-  expect shown_on_loop("ends a", 3, "#.##", "", 3) == ["tick 3", ""]
+  expect shown_at("ends a", repeating(1, "#.##"), 3) == ["tick 1, tick 3", ""]
+  expect shown_at("ends a", repeating(0, "#.##"), 3) == ["tick 0", ""]
+  expect shown_at("ends a", repeating(3, "#.##"), 3) == ["tick 3", ""]
 }
 
 test "until is explained round the loop" {
-  expect shown_on_loop("a until b", 1, "#####", "..#..", 4) == ["tick 1, tick 4", "tick 2"]
-  expect shown_on_loop("a until b", 1, "#.###", "..#..", 4) == ["tick 1", "tick 1, tick 4"]
-  expect shown_on_loop("a until b", 1, "##.##", "#....", 1) == ["tick 2", "ticks 1–2"]
+  expect shown_at("a until b", repeating(1, "#####", "..#.."), 4) == ["tick 1, tick 4", "tick 2"]
+  expect shown_at("a until b", repeating(1, "#.###", "..#.."), 4) == ["tick 1", "tick 1, tick 4"]
+  expect shown_at("a until b", repeating(1, "##.##", "#...."), 1) == ["tick 2", "ticks 1–2"]
 }
 
 test "an until whose right side is seen to fail at every tick to come doesn't need its left" {
-  expect shown_on_loop("a until b", 1, ".###", "#...", 2) == ["", "ticks 1–3"]
-  expect shown_on_loop("a until b", 1, "#.##", "#...", 2) == ["", "ticks 1–3"]
+  expect shown_at("a until b", repeating(1, ".###", "#..."), 2) == ["", "ticks 1–3"]
+  expect shown_at("a until b", repeating(1, "#.##", "#..."), 2) == ["", "ticks 1–3"]
 }
 
 test "redrawing anything but the evidence leaves the verdict as it was" (seed: u64) {
   var rng = random.new(seed)
   formula = random_formula(edit rng, 4)
-  trace = if each(false, true) { random_repeating_trace(edit rng) } else { random_trace(edit rng) }
+  trace = either_trace(edit rng)
   parts = parts_of(formula, trace)
   row = if rng.below(2) == 0 { 0 } else { rng.below(parts.size) }
   for tick, verdict in parts[row].track {

@@ -53,3 +53,8 @@ pub fn random_repeating_trace(edit rng: random.Rng) -> Trace {
   length = if rng.below(2) == 0 { drawn.length } else { 1 + rng.below(drawn.length) }
   Trace { ..drawn, length, loop_start: rng.below(length) }
 }
+
+// A test that calls this runs twice, with a trace that ends and with one that repeats.
+pub fn either_trace(edit rng: random.Rng) -> Trace {
+  if each(false, true) { random_repeating_trace(edit rng) } else { random_trace(edit rng) }
+}

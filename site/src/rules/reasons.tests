@@ -1,10 +1,9 @@
 import random
 import ./evidence { Evidence }
-import ./helpers { random_formula, random_repeating_trace, random_trace, repeating, trace_of }
+import ./helpers { either_trace, random_formula, random_repeating_trace, repeating, trace_of }
 import ./notation
 import ./parser { parse }
 import ./parts { parts_of }
-import ./trace { Trace }
 
 fn told(text: Str, a: Str, b: Str = "") -> List<Text> {
   parts = parts_of(parse(text), trace_of(a, b))
@@ -173,10 +172,6 @@ test "on a repeating trace, an explanation names only ticks that are on the rule
       expect words.words().list().all(word => (word.to_int() else 0) < trace.length)
     }
   }
-}
-
-fn either_trace(edit rng: random.Rng) -> Trace {
-  if each(false, true) { random_repeating_trace(edit rng) } else { random_trace(edit rng) }
 }
 
 test "an explanation begins with the question, and only names ticks that are highlighted" (
