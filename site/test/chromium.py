@@ -8,6 +8,7 @@ import shutil
 import signal
 import subprocess
 import sys
+import tempfile
 import threading
 import time
 
@@ -63,6 +64,9 @@ class Tab:
         while not self.call("() => document.querySelector('.board') !== null"):
             time.sleep(0.1)
 
+    def click(self, selector):
+        self.call("selector => document.querySelector(selector).click()", selector)
+
     def picture(self, media):
         features = [{"name": name, "value": value} for name, value in media.items()]
         self.send("Emulation.setEmulatedMedia", features=features)
@@ -104,3 +108,22 @@ def serve(folder):
     server = http.server.ThreadingHTTPServer(("127.0.0.1", 0), handler)
     threading.Thread(target=server.serve_forever, daemon=True).start()
     return f"http://127.0.0.1:{server.server_port}/"
+
+
+@contextlib.contextmanager
+def site_and_profile():
+    """Starts the script's time limit, and gives the site's address and an empty browser profile."""
+    signal.signal(signal.SIGALRM, lambda *_: sys.exit("The page wasn't drawn in time."))
+    signal.alarm(180)
+    with tempfile.TemporaryDirectory(ignore_cleanup_errors=True) as profile:
+        yield serve(os.environ["SITE"]), profile
+
+
+@contextlib.contextmanager
+def open_page(width):
+    """Gives a tab that shows the first screen, in a window that's tall enough for every track."""
+    with site_and_profile() as (site, profile), open_tab(profile) as tab:
+        size = {"width": width, "height": 1200, "deviceScaleFactor": 1, "mobile": False}
+        tab.send("Emulation.setDeviceMetricsOverride", **size)
+        tab.visit(site)
+        yield tab

@@ -5,12 +5,9 @@ A page test can only read a canvas's pixels. So this takes pictures of the built
 light and dark, and compares them with answers that were worked out by hand.
 """
 import colorsys
-import os
-import signal
 import sys
-import tempfile
 
-from chromium import FIND_BOXES, READ_PIXELS, open_tab, serve
+from chromium import FIND_BOXES, READ_PIXELS, open_page
 
 # A pixel is g for green, r for red, y for a highlight's yellow, b for blue, or a dot if it's gray.
 HUES = [("r", 0, 20), ("y", 35, 65), ("g", 90, 170), ("b", 200, 260), ("r", 340, 360)]
@@ -75,17 +72,11 @@ def mistakes_on_screen(tab, scheme, cases):
 
 
 def main():
-    signal.signal(signal.SIGALRM, lambda *_: sys.exit("The page wasn't drawn in time."))
-    signal.alarm(180)
     mistakes = []
-    with tempfile.TemporaryDirectory(ignore_cleanup_errors=True) as profile, open_tab(profile) as tab:
-        size = {"width": 1280, "height": 1200, "deviceScaleFactor": 1, "mobile": False}
-        tab.send("Emulation.setDeviceMetricsOverride", **size)
-        tab.visit(serve(os.environ["SITE"]))
-
+    with open_page(width=1280) as tab:
         for button, cases in SCREENS:
             if button:
-                tab.call("selector => document.querySelector(selector).click()", button)
+                tab.click(button)
             for scheme in ["light", "dark"]:
                 mistakes += mistakes_on_screen(tab, scheme, cases)
 

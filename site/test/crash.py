@@ -3,13 +3,10 @@
 
 A page test can't kill its browser, so this kills a real one and starts it again.
 """
-import os
-import signal
 import sys
-import tempfile
 import time
 
-from chromium import open_tab, serve
+from chromium import open_tab, site_and_profile
 
 # A sketch called "L".
 LINK = (
@@ -36,10 +33,7 @@ def expect_titles(tab, when):
 
 
 def main():
-    signal.signal(signal.SIGALRM, lambda *_: sys.exit("The page wasn't drawn in time."))
-    signal.alarm(180)
-    site = serve(os.environ["SITE"])
-    with tempfile.TemporaryDirectory(ignore_cleanup_errors=True) as profile:
+    with site_and_profile() as (site, profile):
         with open_tab(profile) as tab:
             tab.visit(site)
             enter_title(tab, "Mine")

@@ -1,11 +1,8 @@
 #!/usr/bin/env python3
 """With the system's forced colors on, light or dark, the board can still be read from its pixels."""
-import os
-import signal
 import sys
-import tempfile
 
-from chromium import READ_PIXELS, open_tab, serve
+from chromium import READ_PIXELS, open_page
 
 # Worked out by hand. A highlighted or true tick is #, and a bar's tick has its verdict's mark.
 FIRST_SCREEN = [
@@ -95,15 +92,10 @@ def mistakes_on_screen(tab, name, cases):
 
 
 def main():
-    signal.signal(signal.SIGALRM, lambda *_: sys.exit("The page wasn't drawn in time."))
-    signal.alarm(180)
-    with tempfile.TemporaryDirectory(ignore_cleanup_errors=True) as profile, open_tab(profile) as tab:
-        size = {"width": 1366, "height": 1200, "deviceScaleFactor": 1, "mobile": False}
-        tab.send("Emulation.setDeviceMetricsOverride", **size)
-        tab.visit(serve(os.environ["SITE"]))
+    with open_page(width=1366) as tab:
         mistakes = list(mistakes_on_screen(tab, "The first screen", FIRST_SCREEN))
         for button in BUTTONS:
-            tab.call("selector => document.querySelector(selector).click()", button)
+            tab.click(button)
             mistakes += mistakes_on_screen(tab, f"After {button}", tab.call(DESCRIBE_TRACKS))
 
     if mistakes:
