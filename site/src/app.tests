@@ -1,7 +1,32 @@
 import test_tabs { css, open_tab }
-import ./helpers { enter }
+import ./helpers { click_at, drag, enter, highlights, laptop, true_stretches }
 
 with test_tabs
+
+test "the example in README.md runs as shown" {
+  tab = laptop()
+  tab.click("New sketch")
+  tab.click("Blank sketch")
+  expect tab.texts(css(".stretch")) == ["false at ticks 0–23", "false at ticks 0–23"]
+  click_at(tab, "Draw request", 2.5)
+  drag(tab, "Draw grant", 7.5, 8.5)
+  enter(tab, "Formula A", "always (request implies within 3 grant)")
+  expect tab.texts(css(".requirement .verdict")) == ["fails at 0"]
+  expect (highlights(tab, "request"), highlights(tab, "grant")) == ("tick 2", "ticks 2–5")
+  expect tab.texts(css(".why button")) == [
+    "always (request implies within 3 grant) fails at tick 0",
+    "request implies within 3 grant fails at tick 2",
+    "request is true at tick 2",
+    "within 3 grant fails at tick 2",
+    "grant is false at ticks 2–5",
+  ]
+
+  drag(tab, "Draw grant", 7.5, 5.5)
+  expect true_stretches(tab, "grant") == "ticks 5–6"
+  expect tab.texts(css(".requirement .verdict")) == ["undecided at 0"]
+  tab.click("Repeat forever")
+  expect tab.texts(css(".requirement .verdict")) == ["holds at 0"]
+}
 
 test "the first sketch fits a phone" {
   tab = open_tab("/")
