@@ -38,7 +38,8 @@ pub fn open(index: Int) { _ = switch_to(index) }
 
 // A link's sketch is added beside the others, so opening one never replaces anyone's work.
 pub fn open_or_add(wanted: Sketch) {
-  // A tab that gives up has caught up by then, so one more try will do.
+  // A tab that gives up has caught up by then. It tries once more, unless the sketch is open
+  // anyway.
   for _ in 0..2 {
     is_saved = match @notebook.sketches.find(wanted) {
       some(index) => switch_to(index)
